@@ -1,0 +1,117 @@
+// Exact fractions of any size. A release is found by dividing by what each stretch lets through, so
+// no fixed number of decimal places could hold it.
+import big { Integer }
+
+// A fraction is kept in its lowest terms, so `==` compares values.
+pub type Ratio { pub readonly numerator: Integer, pub readonly denominator: Integer }
+  claim @denominator.value() > 0
+
+pub spec fn Ratio.top(self) -> Int { @numerator.value() }
+pub spec fn Ratio.bottom(self) -> Int { @denominator.value() }
+
+// Whether this is the fraction `top / bottom`.
+pub spec fn Ratio.equals(self, top: Int, bottom: Int) -> Bool { @top() * bottom == top * @bottom() }
+
+pub fn whole(number: Int) -> Ratio {
+  claim result.top() == number and result.bottom() == 1
+
+  Ratio { numerator: Integer.from_int(number), denominator: Integer.from_int(1) }
+}
+
+pub fn zero() -> Ratio { whole(0) }
+pub fn one() -> Ratio { whole(1) }
+
+pub fn fraction(top: Integer, bottom: Integer) -> Ratio {
+  require not bottom.is_zero()
+  claim result.equals(top.value(), bottom.value())
+
+  common = Integer.from_sign_and_magnitude(bottom.negative, top.magnitude.gcd(bottom.magnitude))
+  Ratio { numerator: divide_exactly(top, common), denominator: divide_exactly(bottom, common) }
+}
+
+pub fn divide_exactly(dividend: Integer, divisor: Integer) -> Integer {
+  claim result.value() * divisor.value() == dividend.value()
+  claim divisor.value() != 0
+
+  division = dividend.div_rem_truncated(divisor) else panic("the divisor is zero")
+  if not division.remainder.is_zero() { panic("the division isn't exact") }
+  division.quotient
+}
+
+pub fn Ratio.is_zero(self) -> Bool { @numerator.is_zero() }
+pub fn Ratio.is_negative(self) -> Bool { @numerator.negative }
+pub fn Ratio.is_positive(self) -> Bool { not @is_negative() and not @is_zero() }
+
+pub fn Ratio.is_below(self, other: Ratio) -> Bool {
+  claim result == (@top() * other.bottom() < other.top() * @bottom())
+
+  @numerator.mul(other.denominator).compare(other.numerator.mul(@denominator)) < 0
+}
+
+pub fn Ratio.negated(self) -> Ratio {
+  claim result.top() == -@top() and result.bottom() == @bottom()
+
+  Ratio { numerator: @numerator.neg(), denominator: @denominator }
+}
+
+pub fn Ratio.plus(self, other: Ratio) -> Ratio {
+  claim result.equals(@top() * other.bottom() + other.top() * @bottom(), @bottom() * other.bottom())
+
+  top = @numerator.mul(other.denominator).add(other.numerator.mul(@denominator))
+  fraction(top, @denominator.mul(other.denominator))
+}
+
+pub fn Ratio.minus(self, other: Ratio) -> Ratio {
+  claim result.equals(@top() * other.bottom() - other.top() * @bottom(), @bottom() * other.bottom())
+
+  @plus(other.negated())
+}
+
+pub fn Ratio.times(self, other: Ratio) -> Ratio {
+  claim result.equals(@top() * other.top(), @bottom() * other.bottom())
+
+  fraction(@numerator.mul(other.numerator), @denominator.mul(other.denominator))
+}
+
+pub fn Ratio.over(self, other: Ratio) -> Ratio {
+  require not other.is_zero()
+  claim result.equals(@top() * other.bottom(), @bottom() * other.top())
+
+  fraction(@numerator.mul(other.denominator), @denominator.mul(other.numerator))
+}
+
+fn power_of_ten(places: Size) -> Integer { Integer.from_int(10).pow(places) }
+
+// Reads digits with an optional decimal point, such as 12 or 0.25. There's no sign or exponent.
+pub fn parse_decimal(text: Str) -> Ratio? {
+  (before, after) = text.cut('.')
+  if before.is_empty() or after == "" { return none }
+  places = after else ""
+  digits = try big.Nat.parse_decimal("{before}{places}", max_digits: text.size)
+  fraction(digits.to_integer(), power_of_ten(places.size))
+}
+
+// Returns the value as a whole number of tenths, hundredths or whatever `places` says.
+fn Ratio.in_units(self, places: Size, rounding: Round) -> Integer {
+  @numerator.mul(power_of_ten(places)).div_rounded(@denominator, rounding)
+    else panic("a denominator is never zero")
+}
+
+pub fn Ratio.rounded(self, places: Size, rounding: Round) -> Ratio {
+  fraction(@in_units(places, rounding), power_of_ten(places))
+}
+
+// Writes the nearest number that has this many decimal places, such as 1234.50.
+pub fn Ratio.to_fixed(self, places: Size) -> Text {
+  units = @in_units(places, :half_up)
+  var digits = units.magnitude.decimal().pad_start(places + 1, '0')
+  if places > 0 { digits.insert(digits.size - places, ".") }
+  if units.negative { "-{digits}" } else { digits }
+}
+
+// Writes the exact value, as 7 or 22/7.
+pub Ratio is Shown {
+  fn text(self) -> Text {
+    if @denominator.to_int() == 1 { "{@numerator}" } else { "{@numerator}/{@denominator}" }
+  }
+}

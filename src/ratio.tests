@@ -1,0 +1,32 @@
+type Small = Int where -1000 <= it <= 1000
+type Divisor = Int where -1000 <= it <= 1000 and it != 0
+
+fn of(top: Int, bottom: Int) -> Ratio { whole(top).over(whole(bottom)) }
+
+test "arithmetic gives school fractions" (a: Small, b: Divisor, c: Divisor, d: Divisor) {
+  expect of(a, b).plus(of(c, d)) == of(a * d + c * b, b * d)
+  expect of(a, b).minus(of(c, d)) == of(a * d - c * b, b * d)
+  expect of(a, b).times(of(c, d)) == of(a * c, b * d)
+  expect of(a, b).over(of(c, d)) == of(a * d, b * c)
+  expect of(a, b).is_below(of(c, d)) == of(a, b).minus(of(c, d)).is_negative()
+}
+
+test "a fraction is written in its lowest terms" {
+  expect "{of(6, -4)} {of(0, -5)} {of(14, 7)}" == "-3/2 0 2"
+}
+
+test "decimals are read exactly" {
+  expect parse_decimal("12") == whole(12)
+  expect parse_decimal("0.10") == of(1, 10)
+  expect parse_decimal("007.25") == of(29, 4)
+  expect parse_decimal(each("", ".", "1.", ".5", "-1", "+1", "1e3", "1.2.3", "1 2", "½")) is none
+}
+
+test "rounding" {
+  expect of(2, 3).to_fixed(2) == "0.67"
+  expect of(-1, 200).to_fixed(2) == "-0.01"
+  expect of(-1, 300).to_fixed(2) == "0.00"
+  expect of(2469, 2).to_fixed(0) == "1235"
+  expect of(1, 3).rounded(2, :ceiling) == of(34, 100)
+  expect of(1, 4).rounded(2, :ceiling) == of(1, 4)
+}
