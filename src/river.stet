@@ -1,0 +1,45 @@
+// A river as the manager describes it: places, joined by stretches, in steady flow.
+import ./ratio { Ratio }
+
+pub type Amount = Ratio where not it.is_negative()
+pub type Share = Ratio where not it.is_negative() and not ratio.one().is_below(it)
+
+// A position in `River.places`.
+pub type Place = Size
+
+// Once the flow is above the threshold, this share of the excess leaves the river for good.
+pub data Spill { share: Share, threshold: Amount }
+
+pub data Stretch {
+  name: Text,
+  from: Place,
+  to: Place,
+  share: Share,  // of all that leaves `from`
+  spill: Spill?,
+  loss: Share,  // of what hasn't spilled
+}
+
+pub data Inflow { name: Text, at: Place, amount: Amount }
+
+// Water that's returned to the user's own place comes back below everyone who draws there.
+pub data User {
+  name: Text,
+  at: Place,
+  rank: Int,
+  entitlement: Amount,
+  returned: Share,
+  returns_to: Place,
+}
+
+pub data River {
+  unit: Text,
+  places: List<Text>,
+  flow_order: List<Place>,  // Each place comes after all those that send it water.
+  dam: Place,
+  max_release: Amount?,
+  wetland: Place,
+  target: Amount,
+  stretches: List<Stretch>,
+  inflows: List<Inflow>,
+  users: List<User>,  // The most senior is first.
+}
