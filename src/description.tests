@@ -1,0 +1,76 @@
+const marshes: Str = embed "../examples/marshes.river"
+const simple = "dam D\nwetland W: needs 1\nstretch s: from D, to W\n"
+
+fn complaint(text: Str) -> Text {
+  _ = read(text) catch e { return e.message }
+  "accepted"
+}
+
+test "every part of the format is read" {
+  found = read(marshes)
+  expect found.flow_order.map(place => found.places[place]).first() == "Burrendong"
+  expect found.places[found.wetland] == "Macquarie Marshes" and found.target == ratio.whole(1500)
+  expect found.max_release == ratio.whole(8000)
+  expect found.inflows.map(inflow => "{found.places[inflow.at]} {inflow.amount}") == ["Dubbo 150"]
+  expect found.stretches.map(stretch => "{stretch.share} {stretch.loss}")
+    == ["1 1/25", "1 1/10", "1/5 1/4", "4/5 1/20", "1 0"]
+  expect found.stretches.filter_map(stretch => stretch.spill).map(s => "{s.share} {s.threshold}")
+    == ["3/5 1200", "1 2000"]
+  expect found.users.map(
+    user => "{user.entitlement} {user.returned} {found.places[user.returns_to]}"
+  ) == ["100 2/5 Dubbo", "60 0 Nyngan", "700 0 Dubbo", "300 1/5 Marebone"]
+}
+
+test "lines come in any order, and names in any case" {
+  found = read(
+    "\u{feff}stretch b: from m, to w\r\nwetland W: needs 1\r\nstretch a: from D, to M\r\ndam d"
+  )
+  expect found.flow_order.map(place => found.places[place]) == ["D", "m", "w"]
+}
+
+test "users are put in order of rank, and equal ranks stay as they're listed" {
+  users = [("a", 10), ("b", 2), ("c", 10), ("d", 2)].map(
+    ((name, rank)) => "user {name}: at D, rank {rank}, takes up to 1\n"
+  )
+  expect read(simple + users.join("")).users.map(user => user.name) == ["b", "d", "a", "c"]
+}
+
+test "a mistake in a line is reported with its number" {
+  expect complaint(simple + "dam E") == "line 4: there can be only one dam"
+  expect complaint(simple + "wetland E: needs 1") == "line 4: there can be only one wetland"
+  expect complaint("unit a\n\nunit b") == "line 3: there can be only one unit"
+  expect complaint(simple + "stretch S: from D, to W") == "line 4: stretch S is listed twice"
+  expect complaint("stretch s: from D, to W, looses 5%")
+    == "line 1: \"looses 5%\" isn't something that this stretch can have"
+  expect complaint("stretch s: from D, to W, spills 5%")
+    == "line 1: expected a spill such as \"spills 60% above 1200\""
+  expect complaint("weir A")
+    == "line 1: expected unit, dam, wetland, stretch, end, inflow or user, not \"weir\""
+}
+
+test "there has to be a dam and a wetland" {
+  expect complaint("") == "there's no dam"
+  expect complaint("dam D") == "there's no wetland"
+}
+
+test "the branches from a place carry all of its water" {
+  expect complaint(simple + "stretch t: from D, to W, carries 100%") == "accepted"
+  expect complaint(simple + "stretch t: from D, to W")
+    == "all but one of the stretches from D must say what they carry"
+
+  two = "stretch t: from D, to W, carries 60%\nstretch u: from D, to W, carries {each(39, 41)}%\n"
+  expect complaint("dam D\nwetland W: needs 1\n" + two)
+    == "the stretches from D must carry 100% between them"
+  expect complaint(
+    simple + "stretch t: from D, to W, carries 60%\nstretch u: from D, to W, carries 41%"
+  ) == "the stretches from D must carry 100% between them"
+}
+
+test "water can't flow in a circle" {
+  upper = "dam D\nwetland W: needs 1\nstretch a: from D, to A\nstretch b: from A, to B\n"
+  expect complaint(
+    upper + "stretch c: from B, to W\nuser u: at B, rank 1, takes up to 1, returns 5% to A"
+  ) == "water flows in a circle through A, B"
+  expect complaint(upper + "stretch c: from B, to W\nstretch d: from B, to B, carries 1%")
+    == "water flows in a circle through B"
+}
