@@ -27,7 +27,10 @@ pub fn read(text: Str) -> River {
   }
 
   draft.settle_shares()
-  draft.finish()
+  described = draft.finish()
+  check_dam_and_wetland(described)
+  check_places(described, draft.ends)
+  described
 }
 
 // A place exists from the first time that it's mentioned.
@@ -158,5 +161,44 @@ fn Draft.finish(self) -> River {
     stretches: @stretches,
     inflows: @inflows,
     users: @users.sorted_by(user => user.rank),  // The sort is stable, which settles equal ranks.
+  }
+}
+
+fn check_dam_and_wetland(river: River) {
+  // Water that flows into a dam is stored. To count it as released would make the release too
+  // small.
+  if river.stretches.any(stretch => stretch.to == river.dam)
+      or river.inflows.any(inflow => inflow.at == river.dam)
+      or river.users.any(user => user.returns_to == river.dam and user.at != river.dam) {
+    fail mistake("nothing can flow into the dam, so have it join at a place below")
+  }
+
+  if river.stretches.any(stretch => stretch.from == river.wetland)
+      or river.users.any(user => user.at == river.wetland) {
+    fail mistake("the wetland keeps what reaches it, so no stretch or user can draw from it")
+  }
+
+  if river.wetland == river.dam or not river.below_dam().has(river.wetland) {
+    fail mistake("no stretches lead from the dam to the wetland")
+  }
+}
+
+// Every place needs a way in and a way out, which catches a name that's misspelled.
+fn check_places(river: River, ends: Set<Place>) {
+  var fed = Set.of([river.dam])
+  fed.extend(river.stretches.map(stretch => stretch.to))
+  fed.extend(river.inflows.map(inflow => inflow.at))
+  fed.extend(river.users.filter(user => user.returns_to != user.at).map(user => user.returns_to))
+  drained = Set.of(river.stretches.map(stretch => stretch.from))
+
+  for place, name in river.places {
+    if not fed.has(place) { fail mistake("no water flows to {name}. Is it misspelled?") }
+    if ends.has(place) and drained.has(place) {
+      fail mistake("{name} is called an end, but a stretch leaves it")
+    }
+
+    if not (drained.has(place) or ends.has(place) or place == river.wetland) {
+      fail mistake("no stretch leaves {name}. If the river ends there, add the line \"end {name}\"")
+    }
   }
 }

@@ -74,3 +74,32 @@ test "water can't flow in a circle" {
   expect complaint(upper + "stretch c: from B, to W\nstretch d: from B, to B, carries 1%")
     == "water flows in a circle through B"
 }
+
+test "a misspelled place is noticed" {
+  expect complaint(simple + "user u: at Dd, rank 1, takes up to 1")
+    == "no water flows to Dd. Is it misspelled?"
+
+  stray = each(
+    "inflow i: at Ww, brings 1",
+    "stretch t: from D, to Ww, carries 5%",
+    "user u: at D, rank 1, takes up to 1, returns 5% to Ww",
+  )
+  expect complaint(simple + stray)
+    == "no stretch leaves Ww. If the river ends there, add the line \"end Ww\""
+  expect complaint(simple + stray + "\nend Ww") == "accepted"
+  expect complaint(simple + "end D") == "D is called an end, but a stretch leaves it"
+}
+
+test "the dam is at the top, and the wetland is below it" {
+  expect complaint(
+    simple + each(
+      "inflow i: at D, brings 1",
+      "stretch t: from A, to D",
+      "user u: at A, rank 1, takes up to 1, returns 5% to D",
+    )
+  ) == "nothing can flow into the dam, so have it join at a place below"
+  expect complaint(simple + each("stretch t: from W, to A", "user u: at W, rank 1, takes up to 1"))
+    == "the wetland keeps what reaches it, so no stretch or user can draw from it"
+  expect complaint("dam D\nwetland {each("D", "W")}: needs 1")
+    == "no stretches lead from the dam to the wetland"
+}

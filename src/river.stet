@@ -1,4 +1,5 @@
 // A river as the manager describes it: places, joined by stretches, in steady flow.
+import graph
 import ./ratio { Ratio }
 
 pub type Amount = Ratio where not it.is_negative()
@@ -42,4 +43,12 @@ pub data River {
   stretches: List<Stretch>,
   inflows: List<Inflow>,
   users: List<User>,  // The most senior is first.
+}
+
+// Returns the dam, and every place that stretches lead to from there.
+pub fn River.below_dam(self) -> Set<Place> {
+  graph.reachable(
+    [@dam],
+    place => @stretches.filter(each => each.from == place).map(each => each.to),
+  )
 }
