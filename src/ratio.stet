@@ -48,6 +48,15 @@ pub fn Ratio.is_below(self, other: Ratio) -> Bool {
   @numerator.mul(other.denominator).compare(other.numerator.mul(@denominator)) < 0
 }
 
+pub fn least(values: [Ratio]) -> Ratio? {
+  var lowest = try values.first()
+  for value in values {
+    if value.is_below(lowest) { lowest = value }
+  }
+
+  lowest
+}
+
 pub fn Ratio.negated(self) -> Ratio {
   claim result.top() == -@top() and result.bottom() == @bottom()
 
