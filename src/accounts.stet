@@ -165,22 +165,21 @@ pub fn follow(river: River, release: Amount, allowances: [Amount]) -> Accounts {
 
     // What's returned here comes back below the users, so it's never available to them.
     var available = pools[place]
-    for index, user in river.users {
+    for index in river.users_at(place) {
       invariant supplied == total(pools) + total_consumed(uses) + total_lost(passages)
 
-      if user.at != place { continue }
       use = draw(index, river.users, allowances[index], available, drops_per_unit)
       available = without(available, use.taken)
       take_from(edit pools, place, use.taken)
-      add_to(edit pools, user.returns_to, use.returned)
+      add_to(edit pools, river.users[index].returns_to, use.returned)
       uses.push(use)
     }
 
     leaving = pools[place]
-    for index, stretch in river.stretches {
+    for index in river.stretches_from(place) {
       invariant supplied == total(pools) + total_consumed(uses) + total_lost(passages)
 
-      if stretch.from != place { continue }
+      stretch = river.stretches[index]
       passage = pass_through(index, stretch, scale(leaving, stretch.share), drops_per_unit)
       take_from(edit pools, place, passage.entered)
       add_to(edit pools, stretch.to, passage.passed)

@@ -45,10 +45,24 @@ pub data River {
   users: List<User>,  // The most senior is first.
 }
 
+fn positions_where<T>(items: [T], matches: fn(T) -> Bool) -> List<Size> {
+  var positions = List<Size>()
+  for position, item in items {
+    if matches(item) { positions.push(position) }
+  }
+
+  positions
+}
+
+pub fn River.users_at(self, place: Place) -> List<Size> {
+  positions_where(@users, user => user.at == place)
+}
+
+pub fn River.stretches_from(self, place: Place) -> List<Size> {
+  positions_where(@stretches, stretch => stretch.from == place)
+}
+
 // Returns the dam, and every place that stretches lead to from there.
 pub fn River.below_dam(self) -> Set<Place> {
-  graph.reachable(
-    [@dam],
-    place => @stretches.filter(each => each.from == place).map(each => each.to),
-  )
+  graph.reachable([@dam], place => @stretches_from(place).map(index => @stretches[index].to))
 }
