@@ -1,4 +1,8 @@
+import ./accounts
 import ./description
+import ./model
+import ./ratio { Ratio }
+import ./samples
 
 // Returns each segment's start, and the takes and the arrival there.
 fn bends(lines: Str) -> List<Text> {
@@ -72,4 +76,56 @@ test "more release can mean less arrival" {
     user farm: at Farm, rank 2, takes up to 100
     """)
     == ["0: [0, 0] 0", "40: [30, 0] 10", "60: [30, 30] 0", "200: [30, 100] 0"]
+}
+
+// Returns the segment's ends, and a release between them. An endless one is tried far out.
+fn probes(segment: Segment) -> List<Ratio> {
+  end = segment.end else segment.start.plus(ratio.whole(1_000_000))
+  [segment.start, segment.start.plus(end.minus(segment.start).over(ratio.whole(3))), end]
+}
+
+test "the takes and the arrival match the model's, all along the curve" (seed: u32) {
+  set_time_limit(120s)
+  sample = samples.random_river(seed)
+  segments = trace_curve(sample)
+  expect segments[0].start.is_zero()
+  for index, segment in segments {
+    expect segment.end == segments.get(index + 1)?.start
+    for release in probes(segment) {
+      expect segment.covers(release)
+      takes = segment.takes.map(each => each.at(release))
+      expect model.outcome(sample, release)
+        == model.Outcome { takes, arrival: segment.arrival.at(release) }
+    }
+  }
+}
+
+test "the river can really supply those takes, and then delivers that arrival" (seed: u32) {
+  sample = samples.random_river(seed)
+  for segment in trace_curve(sample) {
+    for release in probes(segment) {
+      takes = segment.takes.map(each => each.at(release))
+      found = accounts.follow(sample, release, takes.map(each => each))
+      expect found.uses.sorted_by(use => use.user).map(use => found.in_units(use.taken)) == takes
+      expect found.in_units(found.delivered) == segment.arrival.at(release)
+      for stretch in sample.stretches { expect found.outflows[stretch.from].is_zero() }
+    }
+  }
+}
+
+test "nobody loses water because a junior joins the river" (seed: u32) {
+  sample = samples.random_river(seed)
+  if sample.users.is_empty() { return }
+  seniors = sample.users[..sample.users.size - 1]
+  before = trace_curve(River { ..sample, users: seniors })
+  for segment in trace_curve(sample) {
+    for release in probes(segment) {
+      // A junior's drain may help someone, so the most senior user who notices has to gain.
+      for index, had in curve.segment_at(before, release).takes {
+        gain = segment.takes[index].at(release).minus(had.at(release))
+        expect not gain.is_negative()
+        if gain.is_positive() { break }
+      }
+    }
+  }
 }
