@@ -11,11 +11,90 @@ pub data Segment {
   spilling: List<Size>,  // the positions in `River.stretches` where extra water spills
 }
 
+pub spec fn Segment.spans(self, release: Ratio) -> Bool {
+  @start.is_at_most(release) and if @end is some(end) { release.is_at_most(end) }
+}
+
+pub spec fn Segment.delivers(self, target: Ratio, release: Ratio) -> Bool {
+  @spans(release) and @arrival.reaches(target, release)
+}
+
 pub fn Segment.covers(self, release: Ratio) -> Bool {
+  claim result == @spans(release)
+
   not release.is_below(@start) and not (@end is some(end) and end.is_below(release))
 }
 
 pub fn segment_at(segments: [Segment], release: Ratio) -> read Segment {
   segments.first_where(segment => segment.covers(release))
     else panic("the segments cover every release that the dam can make")
+}
+
+fn Segment.smallest_release(self, target: Ratio) -> Ratio? {
+  claim if result is some(found) { @delivers(target, found) }
+  claim every other: Ratio {
+    if @delivers(target, other) { result is some(found) and found.is_at_most(other) }
+  }
+
+  if @arrival.is_enough_at(target, @start) {
+    prove every other: Ratio {
+      if @spans(other) { @spans(@start) }
+    } by {
+      if @end is some(end) { ratio.order_is_transitive(@start, other, end) }
+    }
+
+    return if @covers(@start) { @start } else { none }
+  }
+
+  if not @arrival.slope.is_positive() {
+    prove every other: Ratio { not @delivers(target, other) } by {
+      line.reaching_follows_slope(@arrival, target, @start, other)
+    }
+
+    return none
+  }
+
+  crossing = @arrival.crossing(target)
+  prove every other: Ratio {
+    @arrival.reaches(target, other) == crossing.is_at_most(other)
+  } by {
+    line.reaching_follows_slope(@arrival, target, crossing, other)
+  }
+
+  prove every other: Ratio {
+    if @delivers(target, other) { @spans(crossing) }
+  } by {
+    if @end is some(end) { ratio.order_is_transitive(crossing, other, end) }
+  }
+
+  if @covers(crossing) { crossing } else { none }
+}
+
+// Reads the curve backward, from an arrival to a release. It needn't rise all the way.
+pub fn smallest_release(segments: [Segment], target: Ratio) -> Ratio? {
+  claim if result is some(found) {
+    any segment in segments { segment.delivers(target, found) }
+  }
+
+  // No smaller release would do, and if there's no answer then no release would.
+  claim every segment in segments {
+    every other: Ratio {
+      if segment.delivers(target, other) { result is some(found) and found.is_at_most(other) }
+    }
+  }
+
+  candidates = segments.filter_map(segment => segment.smallest_release(target))
+  lowest = ratio.least(candidates)
+  prove every segment in segments {
+    every other: Ratio {
+      if segment.delivers(target, other) { lowest is some(found) and found.is_at_most(other) }
+    }
+  } by {
+    if segment.smallest_release(target) is some(own) and lowest is some(found) {
+      prove candidates.has(own)
+      ratio.order_is_transitive(found, own, other)
+    }
+  }
+
+  lowest
 }

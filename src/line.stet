@@ -8,7 +8,32 @@ pub fn constant(value: Ratio) -> Line { Line { base: value, slope: ratio.zero() 
 // The release itself.
 pub fn release() -> Line { Line { base: ratio.zero(), slope: ratio.one() } }
 
-pub fn Line.at(self, release: Ratio) -> Ratio { @base.plus(@slope.times(release)) }
+// The line's value at a release is `top_at` over `bottom_at`.
+pub spec fn Line.top_at(self, release: Ratio) -> Int {
+  @base.top() * @slope.bottom() * release.bottom() + @slope.top() * release.top() * @base.bottom()
+}
+
+pub spec fn Line.bottom_at(self, release: Ratio) -> Int {
+  claim result > 0
+
+  @base.bottom() * @slope.bottom() * release.bottom()
+}
+
+pub spec fn Line.reaches(self, value: Ratio, release: Ratio) -> Bool {
+  value.top() * @bottom_at(release) <= @top_at(release) * value.bottom()
+}
+
+pub fn Line.at(self, release: Ratio) -> Ratio {
+  claim result.equals(@top_at(release), @bottom_at(release))
+
+  @base.plus(@slope.times(release))
+}
+
+pub fn Line.is_enough_at(self, value: Ratio, release: Ratio) -> Bool {
+  claim result == @reaches(value, release)
+
+  not @at(release).is_below(value)
+}
 
 pub fn Line.plus(self, other: Line) -> Line {
   Line { base: @base.plus(other.base), slope: @slope.plus(other.slope) }
@@ -21,6 +46,58 @@ pub fn Line.times(self, factor: Ratio) -> Line {
 // Returns the release at which the line has this value.
 pub fn Line.crossing(self, value: Ratio) -> Ratio {
   require not @slope.is_zero()
+  claim value.equals(@top_at(result), @bottom_at(result))
 
-  value.minus(@base).over(@slope)
+  rise = value.minus(@base)
+  found = rise.over(@slope)
+  prove rise.equals(@slope.top() * found.top(), @slope.bottom() * found.bottom())
+  proof ratio.same_fraction(
+    rise,
+    @slope.top() * found.top(),
+    @slope.bottom() * found.bottom(),
+    value.top() * @base.bottom() - @base.top() * value.bottom(),
+    value.bottom() * @base.bottom(),
+  )
+  found
+}
+
+// How far the line is above the value, times a positive number that clears the denominators.
+spec fn Line.surplus(self, value: Ratio, release: Ratio) -> Int {
+  @top_at(release) * value.bottom() - value.top() * @bottom_at(release)
+}
+
+// From one release to another, the surplus changes by the slope times the distance.
+proof fn surplus_changes(line: Line, value: Ratio, from: Ratio, to: Ratio) {
+  claim line.surplus(value, to) * from.bottom() - line.surplus(value, from) * to.bottom()
+    == line.slope.top() * (line.base.bottom() * value.bottom())
+      * (to.top() * from.bottom() - from.top() * to.bottom())
+}
+
+proof fn signs_follow(after: Int, before: Int, p: Int, q: Int, slope: Int, scale: Int, gap: Int) {
+  require p > 0, q > 0, scale > 0, after * p - before * q == slope * scale * gap
+  claim if before == 0 and slope > 0 { (after >= 0) == (gap >= 0) }
+  claim if slope <= 0 and gap >= 0 and after >= 0 { before >= 0 }
+}
+
+// A rising line reaches a value from where it crosses it, and a line that doesn't rise never starts
+// to.
+pub proof fn reaching_follows_slope(line: Line, value: Ratio, from: Ratio, to: Ratio) {
+  claim if line.slope.top() > 0 and value.equals(line.top_at(from), line.bottom_at(from)) {
+    line.reaches(value, to) == from.is_at_most(to)
+  }
+
+  claim if line.slope.top() <= 0 and from.is_at_most(to) and line.reaches(value, to) {
+    line.reaches(value, from)
+  }
+
+  surplus_changes(line, value, from, to)
+  signs_follow(
+    line.surplus(value, to),
+    line.surplus(value, from),
+    from.bottom(),
+    to.bottom(),
+    line.slope.top(),
+    line.base.bottom() * value.bottom(),
+    to.top() * from.bottom() - from.top() * to.bottom(),
+  )
 }

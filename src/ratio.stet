@@ -12,6 +12,19 @@ pub spec fn Ratio.bottom(self) -> Int { @denominator.value() }
 // Whether this is the fraction `top / bottom`.
 pub spec fn Ratio.equals(self, top: Int, bottom: Int) -> Bool { @top() * bottom == top * @bottom() }
 
+pub spec fn Ratio.is_at_most(self, other: Ratio) -> Bool {
+  @top() * other.bottom() <= other.top() * @bottom()
+}
+
+pub proof fn order_is_transitive(low: Ratio, middle: Ratio, high: Ratio) {
+  claim if low.is_at_most(middle) and middle.is_at_most(high) { low.is_at_most(high) }
+}
+
+pub proof fn same_fraction(value: Ratio, a: Int, b: Int, c: Int, d: Int) {
+  require value.equals(a, b), value.equals(c, d)
+  claim a * d == c * b
+}
+
 pub fn whole(number: Int) -> Ratio {
   claim result.top() == number and result.bottom() == 1
 
@@ -43,14 +56,27 @@ pub fn Ratio.is_negative(self) -> Bool { @numerator.negative }
 pub fn Ratio.is_positive(self) -> Bool { not @is_negative() and not @is_zero() }
 
 pub fn Ratio.is_below(self, other: Ratio) -> Bool {
-  claim result == (@top() * other.bottom() < other.top() * @bottom())
+  claim result == not other.is_at_most(self)
 
   @numerator.mul(other.denominator).compare(other.numerator.mul(@denominator)) < 0
 }
 
 pub fn least(values: [Ratio]) -> Ratio? {
+  claim (result is none) == values.is_empty()
+  claim if result is some(lowest) {
+    values.has(lowest) and every value in values { lowest.is_at_most(value) }
+  }
+
   var lowest = try values.first()
-  for value in values {
+  for at, value in values {
+    invariant values.has(lowest) and every seen in values[..at] { lowest.is_at_most(seen) }
+
+    prove every seen in values[..at] {
+      if value.is_at_most(lowest) { value.is_at_most(seen) }
+    } by {
+      order_is_transitive(value, lowest, seen)
+    }
+
     if value.is_below(lowest) { lowest = value }
   }
 

@@ -32,7 +32,7 @@ pub fn Formula.times(self, factor: Ratio) -> Formula {
   product
 }
 
-pub fn Formula.minus(self, other: Formula) -> Formula {
+pub fn Formula.minus(take self, other: Formula) -> Formula {
   var difference = self
   difference.add_times(other, ratio.whole(-1))
   difference
