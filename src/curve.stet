@@ -98,3 +98,51 @@ pub fn smallest_release(segments: [Segment], target: Ratio) -> Ratio? {
 
   lowest
 }
+
+// Cuts the curve off at the most that the dam can release.
+pub fn up_to(segments: [Segment], most: Ratio) -> List<Segment> {
+  var kept = List<Segment>()
+  for segment in segments {
+    if segment.covers(most) { return kept + [Segment { ..segment, end: most }] }
+    kept.push(segment)
+  }
+
+  panic("the curve covers every release")
+}
+
+// The curve has to end or level off.
+pub fn highest_arrival(segments: [Segment]) -> Ratio {
+  var highest = segments[0].arrival.at(segments[0].start)
+  for segment in segments {
+    if segment.end is some(end) and highest.is_below(segment.arrival.at(end)) {
+      highest = segment.arrival.at(end)
+    }
+  }
+
+  highest
+}
+
+// Every release above `start`, up to and including `end`, delivers no more than `start` does.
+pub data UselessRange { start: Ratio, end: Ratio?, segments: List<Size> }
+
+// After a dip, extra water is still useless until the arrival is back to the best so far.
+pub fn useless_ranges(segments: [Segment]) -> List<UselessRange> {
+  var ranges = List<UselessRange>(), best = segments[0].arrival.at(segments[0].start)
+  for index, segment in segments {
+    var end = segment.end
+    if segment.arrival.slope.is_positive() and segment.smallest_release(best) is some(recovery) {
+      end = recovery
+      if segment.end is some(top) { best = segment.arrival.at(top) }
+    }
+
+    if end == segment.start { continue }
+    if edit ranges.last() is some(range) and range.end == segment.start {
+      range.end = end
+      range.segments.push(index)
+    } else {
+      ranges.push(UselessRange { start: segment.start, end, segments: [index] })
+    }
+  }
+
+  ranges
+}
