@@ -1,0 +1,108 @@
+import ./description
+import ./model
+import ./samples
+
+fn answer(text: Str) -> Text {
+  described = description.read(text)
+  found = make(described)
+  verdict = match found.verdict {
+    :reached => "reached"
+    :outlet_too_small(needed) => "needs {needed}"
+    :river_too_small(limits) =>
+      limits.map(limit => "{described.stretches[limit.stretch].name} {limit.blockage}").join(", ")
+  }
+
+  "{verdict}: {found.release} gives {found.accounts.in_units(found.accounts.delivered)}"
+}
+
+test "the outlet has to be able to make the release" {
+  rest = "\nwetland W: needs 90\nstretch s: from D, to W, loses 10%"
+  expect answer("dam D: releases at most 100" + rest) == "reached: 100 gives 90"
+  expect answer("dam D: releases at most 50" + rest) == "needs 100: 50 gives 45"
+  expect answer("dam D: releases at most 0" + rest) == "needs 100: 0 gives 0"
+}
+
+test "inflows may be enough by themselves" {
+  expect answer("dam D\nwetland W: needs 5\nstretch s: from D, to W\ninflow i: at W, brings 6")
+    == "reached: 0 gives 6"
+}
+
+fn two_chokes(upper: Int, lower: Int) -> Text {
+  answer("""
+    dam D
+    wetland W: needs 100
+    stretch upper: from D, to A, spills 100% above {upper}
+    stretch lower: from A, to W, spills 100% above {lower}
+    """)
+}
+
+test "of two chokes in a row, the narrower is the limit" {
+  expect two_chokes(50, 80) == "upper full(50): 50 gives 50"
+  expect two_chokes(80, 50) == "lower full(50): 50 gives 50"
+  expect two_chokes(50, 50) == "lower full(50): 50 gives 50"
+  expect two_chokes(100, 100) == "reached: 100 gives 100"
+}
+
+test "each branch that leads from the dam to the wetland has its limit, and no other does" {
+  expect answer("""
+    dam D
+    wetland W: needs 100
+    stretch main: from D, to W, spills 100% above 10
+    stretch swamp: from D, to W, carries 25%, loses 100%
+    stretch shut: from D, to W, carries 0%
+    stretch away: from D, to E, carries 25%, spills 100% above 1
+    end E
+    inflow rain: at Hills, brings 9
+    stretch creek: from Hills, to W, spills 100% above 2
+    """)
+    == "main full(10), swamp loses_everything, shut carries_nothing: 20 gives 12"
+}
+
+test "the model agrees that the release is enough, and that no smaller one is" (seed: u32) {
+  set_time_limit(120s)
+  sample = samples.random_river(seed)
+  found = make(sample)
+  arrival = model.outcome(sample, found.release).arrival
+  expect arrival == found.accounts.in_units(found.accounts.delivered)
+  expect (found.verdict is :reached) == not arrival.is_below(sample.target)
+  expect can_release(sample, found.release)
+
+  if found.release.is_positive() {
+    goal = if found.verdict is :reached { sample.target } else { arrival }
+    for millionths in [0, 250_000, 500_000, 750_000, 999_999] {
+      less = found.release.times(ratio.whole(millionths)).over(ratio.whole(1_000_000))
+      expect model.outcome(sample, less).arrival.is_below(goal)
+    }
+  }
+
+  if found.verdict is not :reached {
+    for more in [1, 3, 10, 30, 100, 1_000_000_000].map(each => ratio.whole(each)) {
+      if can_release(sample, more) {
+        expect not arrival.is_below(model.outcome(sample, more).arrival)
+      }
+    }
+  }
+}
+
+test "the limits cut the wetland off from the dam, and a flood gets no more through them" (
+  seed: u32,
+) {
+  sample = River { ..samples.random_river(seed), target: ratio.whole(1000) }
+  :river_too_small(limits) = make(sample).verdict else return
+  names = limits.map(limit => sample.stretches[limit.stretch].name)
+  cut = River {
+    ..sample,
+    stretches: sample.stretches.filter(stretch => not names.has(stretch.name)),
+  }
+
+  expect not cut.below_dam().has(sample.wetland)
+
+  segments = relation.trace_curve(sample)
+  passed = [1_000_000_000, 2_000_000_000].map(release => {
+    flood = accounts_at(sample, segments, ratio.whole(release))
+    named = flood.passages.filter(passage => limits.any(limit => limit.stretch == passage.stretch))
+    named.map(passage => flood.in_units(passage.passed))
+  })
+
+  expect passed[0] == passed[1]
+}
