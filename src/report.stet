@@ -1,0 +1,165 @@
+// Writes a plan out for the manager.
+import big { Nat }
+import unicode
+import ./curve
+import ./plan { Limit, Plan }
+import ./ratio { Ratio }
+import ./river { River }
+
+pub type Precision = rounded | exact
+
+type Report { river: read River, plan: read Plan, precision: Precision }
+
+pub fn write(river: River, answer: Plan, precision: Precision) -> Text {
+  report = Report { river, plan: answer, precision }
+  sections = [report.headline(), report.balance(), report.users(), report.footnote()]
+  sections.filter(section => not section.is_empty()).join("\n")
+}
+
+// Two decimal places, or as many as a small number needs so that it doesn't look like nothing.
+fn decimal_places(value: Ratio) -> Size {
+  var places = 2
+  while not value.is_zero() and value.rounded(places - 1, :down).is_zero() { places += 1 }
+  places
+}
+
+fn Report.figure(self, value: Ratio) -> Text {
+  match @precision {
+    :rounded => value.to_fixed(decimal_places(value)).with_commas()
+    :exact => "{value}"
+  }
+}
+
+fn Report.flow(self, value: Ratio, rounding: Round) -> Text {
+  shown = if @precision is :exact { value } else { value.rounded(decimal_places(value), rounding) }
+  "{@figure(shown)} {@river.unit}"
+}
+
+// Repeats a number from the description, with all of its decimal places.
+fn Report.as_given(self, value: Ratio) -> Text {
+  var places = 0
+  while value.rounded(places, :down) != value { places += 1 }
+  "{value.to_fixed(places).with_commas()} {@river.unit}"
+}
+
+fn Report.drops(self, drops: Nat) -> Text { @figure(@plan.accounts.in_units(drops)) }
+
+// The release is rounded up, so that the figure as printed still does the job. Where even that
+// would pass the outlet's limit or a peak in the curve, it's given exactly.
+fn Report.release_to_set(self, goal: Ratio) -> Text {
+  setting = @plan.release.rounded(decimal_places(@plan.release), :ceiling)
+  is_safe = @precision is :rounded
+    and plan.can_release(@river, setting)
+    and curve.segment_at(@plan.segments, setting).arrival.is_enough_at(goal, setting)
+  if is_safe { @flow(@plan.release, :ceiling) } else { "{@plan.release} {@river.unit}" }
+}
+
+fn Report.limit(self, limit: Limit) -> Text {
+  stretch = @river.stretches[limit.stretch]
+  reason = match limit.blockage {
+    :carries_nothing => "carries none of the river's water"
+    :loses_everything => "loses all that enters it"
+    :full(threshold) => "spills everything above {@as_given(threshold)}"
+  }
+
+  course = "from {@river.places[stretch.from]} to {@river.places[stretch.to]}"
+  "Limiting stretch: {stretch.name}, {course}, {reason}.\n"
+}
+
+fn Report.headline(self) -> Text {
+  dam = @river.places[@river.dam]
+  wetland = @river.places[@river.wetland]
+  target = @as_given(@river.target)
+  limits = match @plan.verdict {
+    :reached if @plan.release.is_zero() =>
+      return "No release is needed: {wetland} gets its {target} without one.\n"
+    :reached =>
+      return "Release {@release_to_set(@river.target)} from {dam} to get {target} to {wetland}.\n"
+    :river_too_small(found) => found.map(limit => @limit(limit)).join("")
+    :outlet_too_small(needed) => {
+      most = @river.max_release else panic("only an outlet with a limit is too small")
+      "Limiting stretch: the outlet of {dam} passes at most {@as_given(most)}, "
+        + "and it would take {@flow(needed, :ceiling)}.\n"
+    }
+  }
+
+  best = @plan.accounts.in_units(@plan.accounts.delivered)
+  "The target of {target} at {wetland} can't be reached.\n{limits}"
+    + "The most that can arrive is {@flow(best, :floor)}, from a release of {@release_to_set(best)}.\n"
+}
+
+fn section(title: Str, rows: [List<Text>], alignments: [unicode.Align]) -> Text {
+  lines = unicode.format_table(rows, alignments).lines().map(row => "  {row}\n")
+  "{title}\n{lines.join("")}"
+}
+
+fn Report.water_in(self) -> List<(Text, Nat)> {
+  var entries: List<(Text, Nat)> = [
+    ("Released from {@river.places[@river.dam]}", @plan.accounts.released),
+  ]
+  for index, inflow in @river.inflows {
+    entries.push(("Flowing in from {inflow.name}", @plan.accounts.inflows[index]))
+  }
+
+  entries
+}
+
+fn Report.water_out(self) -> List<(Text, Nat)> {
+  books = @plan.accounts
+  var entries = books.uses.map(use => ("Consumed by {@river.users[use.user].name}", use.consumed))
+  for passage in books.passages {
+    name = @river.stretches[passage.stretch].name
+    entries.push(("Spilled from {name}", passage.spilled))
+    entries.push(("Lost along {name}", passage.lost))
+  }
+
+  for place, outflow in books.outflows {
+    entries.push(("Lost past the end at {@river.places[place]}", outflow))
+  }
+
+  entries.retain(((_, drops)) => not drops.is_zero())
+  entries.insert(0, ("Delivered to {@river.places[@river.wetland]}", books.delivered))
+  entries
+}
+
+fn Report.totaled(self, entries: [(Text, Nat)], total_label: Str) -> List<List<Text>> {
+  var rows = List<List<Text>>(), total = Nat.zero()
+  for (label, drops) in entries {
+    rows.push(["  {label}", @drops(drops)])
+    total = total.add(drops)
+  }
+
+  rows.push([total_label, @drops(total)])
+  rows
+}
+
+fn Report.balance(self) -> Text {
+  rows = @totaled(@water_in(), "Total in") + @totaled(@water_out(), "Total out")
+  section("Where the water goes ({@river.unit})", rows, [:left, :right])
+}
+
+fn Report.users(self) -> Text {
+  if @river.users.is_empty() { return "" }
+
+  var rows: List<List<Text>> = [["Rank", "User", "Entitlement", "Takes", "Returns"]]
+  for use in @plan.accounts.uses.sorted_by(each => each.user) {
+    user = @river.users[use.user]
+    rows.push([
+      "{user.rank}",
+      user.name,
+      @figure(user.entitlement),
+      @drops(use.taken),
+      @drops(use.returned),
+    ])
+  }
+
+  section("Users ({@river.unit})", rows, [:right, :left, :right, :right, :right])
+}
+
+fn Report.footnote(self) -> Text {
+  match @precision {
+    :rounded =>
+      "Figures are rounded, and the release at the top is rounded up. --exact gives fractions.\n"
+    :exact => ""
+  }
+}
