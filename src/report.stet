@@ -1,7 +1,7 @@
 // Writes a plan out for the manager.
 import big { Nat }
 import unicode
-import ./curve
+import ./curve { Segment }
 import ./plan { Limit, Plan }
 import ./ratio { Ratio }
 import ./river { River }
@@ -12,7 +12,14 @@ type Report { river: read River, plan: read Plan, precision: Precision }
 
 pub fn write(river: River, answer: Plan, precision: Precision) -> Text {
   report = Report { river, plan: answer, precision }
-  sections = [report.headline(), report.balance(), report.users(), report.footnote()]
+  sections = [
+    report.headline(),
+    report.balance(),
+    report.users(),
+    report.relation(),
+    report.useless_ranges(),
+    report.footnote(),
+  ]
   sections.filter(section => not section.is_empty()).join("\n")
 }
 
@@ -154,6 +161,73 @@ fn Report.users(self) -> Text {
   }
 
   section("Users ({@river.unit})", rows, [:right, :left, :right, :right, :right])
+}
+
+fn Report.span(self, start: Ratio, end: Ratio?) -> Text {
+  match end {
+    some(last) => "{@figure(start)} to {@figure(last)}"
+    none => "{@figure(start)} and up"
+  }
+}
+
+// Says which users and spills grow with the release, anywhere in these segments.
+fn Report.growing_demands(self, segments: [Size]) -> List<Text> {
+  var users = Set<Text>(), stretches = Set<Text>()
+  for index in segments {
+    segment = @plan.segments[index]
+    for at, user in @river.users {
+      if segment.takes[at].slope.is_positive() { users.add(user.name) }
+    }
+
+    for stretch in segment.spilling { stretches.add(@river.stretches[stretch].name) }
+  }
+
+  var demands = List<Text>()
+  if not users.is_empty() { demands.push("taken by {users.keys().join(", ")}") }
+  if not stretches.is_empty() { demands.push("spilled from {stretches.keys().join(", ")}") }
+  demands
+}
+
+fn Report.arrivals(self, segment: Segment) -> Text {
+  first = segment.arrival.at(segment.start)
+  if segment.arrival.slope.is_zero() { return @figure(first) }
+  @span(first, segment.end.map(end => segment.arrival.at(end)))
+}
+
+fn Report.relation(self) -> Text {
+  var rows: List<List<Text>> = [["Release", "Arrival", "Gain", "Some of the extra is"]]
+  for index, segment in @plan.segments {
+    rows.push([
+      @span(segment.start, segment.end),
+      @arrivals(segment),
+      "{@figure(segment.arrival.slope.times(ratio.whole(100)))}%",
+      @growing_demands([index]).join("; "),
+    ])
+  }
+
+  title = "Release and arrival ({@river.unit}). Gain is the share of extra water that arrives."
+  section(title, rows, [:right, :right, :right, :left])
+}
+
+fn Report.useless_ranges(self) -> Text {
+  ranges = curve.useless_ranges(@plan.segments)
+  if ranges.is_empty() {
+    return "There's no range where extra water achieves nothing.\n"
+  }
+
+  var rows: List<List<Text>> = [["Release", "Arrival", "Extra water is"]]
+  for range in ranges {
+    level = @figure(@plan.segments[range.segments[0]].arrival.at(range.start))
+    dips = range.segments.any(index => @plan.segments[index].arrival.slope.is_negative())
+    demands = @growing_demands(range.segments)
+    rows.push([
+      @span(range.start, range.end),
+      if dips { "falls below {level}" } else { "stays at {level}" },
+      if demands.is_empty() { "lost on the way" } else { demands.join("; ") },
+    ])
+  }
+
+  section("Where extra water achieves nothing ({@river.unit})", rows, [:right])
 }
 
 fn Report.footnote(self) -> Text {

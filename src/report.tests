@@ -1,4 +1,5 @@
 import ./description
+import ./samples
 
 fn headline(text: Str) -> Text {
   described = description.read(text)
@@ -58,4 +59,68 @@ test "a stretch that passes nothing is named" {
       Limiting stretch: gate, from D to W, carries none of the river's water.
       The most that can arrive is 0.00 ML/day, from a release of 0.00 ML/day.
       """
+}
+
+fn sections(text: Str) -> List<Text> {
+  described = description.read(text)
+  write(described, plan.make(described), :exact).split_text("\n\n").map(part => part.trim_end())
+}
+
+test "the curve and its useless ranges, where the arrival dips" {
+  expect sections("""
+    dam D
+    wetland W: needs 20
+    stretch a: from D, to Town, carries 50%
+    stretch b: from D, to Farm
+    stretch c: from Farm, to Town, carries 50%
+    stretch d: from Farm, to W
+    end Town
+    user town: at Town, rank 1, takes up to 30
+    user farm: at Farm, rank 2, takes up to 100
+    """)[3..]
+    == [
+      """
+        Release and arrival (ML/day). Gain is the share of extra water that arrives.
+             Release   Arrival  Gain  Some of the extra is
+             0 to 40   0 to 10   25%  taken by town
+            40 to 60   10 to 0  -50%  taken by farm
+           60 to 200         0    0%  taken by farm
+          200 and up  0 and up   25%
+        """,
+      """
+        Where extra water achieves nothing (ML/day)
+            Release  Arrival         Extra water is
+          40 to 240  falls below 10  taken by farm
+        """,
+    ]
+}
+
+test "all of the curve may be useful, or none of it" {
+  start = "dam D\nwetland W: needs 1\nstretch s: from D, to W"
+  expect sections(start).last() == "There's no range where extra water achieves nothing."
+  expect sections(start + ", loses 100%").last() == """
+    Where extra water achieves nothing (ML/day)
+       Release  Arrival     Extra water is
+      0 and up  stays at 0  lost on the way
+    """
+}
+
+fn printed_fraction(row: Str) -> Ratio {
+  (top, bottom) = (row.cut_last(' ').1 else "").cut('/')
+  number = ratio.parse_decimal(top) else panic("a row ends with its figure")
+  number.over(ratio.parse_decimal(bottom else "1") else panic("a fraction has a denominator"))
+}
+
+test "the printed accounts add up exactly" (seed: u32) {
+  var sum = ratio.zero(), totals = List<Ratio>()
+  for row in sections(samples.random_description(seed))[1].lines()[1..] {
+    if row.starts_with("  Total") {
+      expect printed_fraction(row) == sum
+      totals.push(replace(edit sum, ratio.zero()))
+    } else {
+      sum = sum.plus(printed_fraction(row))
+    }
+  }
+
+  expect totals.size == 2 and totals[0] == totals[1]
 }
