@@ -29,6 +29,14 @@ pub fn Line.at(self, release: Ratio) -> Ratio {
   @base.plus(@slope.times(release))
 }
 
+// This is much quicker than `at`, since it has no fraction to reduce.
+pub fn Line.sign_at(self, release: Ratio) -> Int {
+  claim (result < 0) == (@top_at(release) < 0) and (result == 0) == (@top_at(release) == 0)
+
+  fixed = @base.numerator.mul(@slope.denominator).mul(release.denominator)
+  fixed.add(@slope.numerator.mul(release.numerator).mul(@base.denominator)).sign()
+}
+
 pub fn Line.is_enough_at(self, value: Ratio, release: Ratio) -> Bool {
   claim result == @reaches(value, release)
 

@@ -21,7 +21,8 @@ fn Formula.weight(self, index: Size) -> Ratio { @weights.get(index) else ratio.z
 pub fn Formula.add_times(edit self, other: Formula, factor: Ratio) {
   @fixed = @fixed.plus(other.fixed.times(factor))
   for index, weight in other.weights {
-    sum = @weight(index).plus(weight.times(factor))
+    term = weight.times(factor)
+    sum = if @weights.get(index) is some(had) { had.plus(term) } else { term }
     if sum.is_zero() { _ = @weights.swap_remove(index) } else { @weights[index] = sum }
   }
 }
@@ -72,8 +73,8 @@ pub fn solve(unknown_count: Size, formulas: [Formula]) -> List<Piece> {
 }
 
 fn is_negative_just_after(value: Line, release: Ratio) -> Bool {
-  now = value.at(release)
-  now.is_negative() or (now.is_zero() and value.slope.is_negative())
+  sign = value.sign_at(release)
+  sign < 0 or (sign == 0 and value.slope.is_negative())
 }
 
 // Returns the first release at which a row falls to zero.
