@@ -76,7 +76,13 @@ fn find_limits(river: River, whole_curve: [Segment]) -> List<Limit> {
   })
 }
 
+pub spec fn is_within_outlet(river: River, release: Ratio) -> Bool {
+  if river.max_release is some(most) { release.is_at_most(most) }
+}
+
 pub fn can_release(river: River, release: Ratio) -> Bool {
+  claim result == is_within_outlet(river, release)
+
   not (river.max_release is some(most) and most.is_below(release))
 }
 
@@ -87,8 +93,19 @@ pub fn make(river: River) -> Plan {
   }
 
   // The dam is never said to reach the target by a release that it can't make.
-  claim if result.verdict is :reached and river.max_release is some(most) {
-    result.release.is_at_most(most)
+  claim if result.verdict is :reached { is_within_outlet(river, result.release) }
+
+  // By the curve, that release is enough. If any that the dam can make is, it's the smallest.
+  claim if result.verdict is :reached {
+    any segment in relation.trace_curve(river) { segment.delivers(river.target, result.release) }
+  }
+
+  claim every segment in relation.trace_curve(river) {
+    every other: Ratio {
+      if segment.delivers(river.target, other) and is_within_outlet(river, other) {
+        result.verdict is :reached and result.release.is_at_most(other)
+      }
+    }
   }
 
   whole_curve = relation.trace_curve(river)
@@ -104,6 +121,16 @@ pub fn make(river: River) -> Plan {
       release,
       accounts: accounts_at(river, segments, release),
       segments,
+    }
+  }
+
+  prove every segment in whole_curve {
+    every other: Ratio {
+      not (segment.delivers(river.target, other) and is_within_outlet(river, other))
+    }
+  } by {
+    if needed is some(release) and river.max_release is some(most) {
+      ratio.order_is_transitive(release, other, most)
     }
   }
 
