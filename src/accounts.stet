@@ -166,6 +166,7 @@ pub fn follow(river: River, release: Amount, allowances: [Amount]) -> Accounts {
     // What's returned here comes back below the users, so it's never available to them.
     var available = pools[place]
     for index in river.users_at(place) {
+      // What a user takes is either consumed or put back in a pool.
       invariant supplied == total(pools) + total_consumed(uses) + total_lost(passages)
 
       use = draw(index, river.users, allowances[index], available, drops_per_unit)

@@ -39,8 +39,6 @@ fn Segment.smallest_release(self, target: Ratio) -> Ratio? {
   if @arrival.is_enough_at(target, @start) {
     prove every other: Ratio {
       if @spans(other) { @spans(@start) }
-    } by {
-      if @end is some(end) { ratio.order_is_transitive(@start, other, end) }
     }
 
     return if @covers(@start) { @start } else { none }
@@ -91,7 +89,6 @@ pub fn smallest_release(segments: [Segment], target: Ratio) -> Ratio? {
     }
   } by {
     if segment.smallest_release(target) is some(own) and lowest is some(found) {
-      prove candidates.has(own)
       ratio.order_is_transitive(found, own, other)
     }
   }

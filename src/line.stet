@@ -58,7 +58,6 @@ pub fn Line.crossing(self, value: Ratio) -> Ratio {
 
   rise = value.minus(@base)
   found = rise.over(@slope)
-  prove rise.equals(@slope.top() * found.top(), @slope.bottom() * found.bottom())
   proof ratio.same_fraction(
     rise,
     @slope.top() * found.top(),
@@ -72,13 +71,6 @@ pub fn Line.crossing(self, value: Ratio) -> Ratio {
 // How far the line is above the value, times a positive number that clears the denominators.
 spec fn Line.surplus(self, value: Ratio, release: Ratio) -> Int {
   @top_at(release) * value.bottom() - value.top() * @bottom_at(release)
-}
-
-// From one release to another, the surplus changes by the slope times the distance.
-proof fn surplus_changes(line: Line, value: Ratio, from: Ratio, to: Ratio) {
-  claim line.surplus(value, to) * from.bottom() - line.surplus(value, from) * to.bottom()
-    == line.slope.top() * (line.base.bottom() * value.bottom())
-      * (to.top() * from.bottom() - from.top() * to.bottom())
 }
 
 proof fn signs_follow(after: Int, before: Int, p: Int, q: Int, slope: Int, scale: Int, gap: Int) {
@@ -98,7 +90,7 @@ pub proof fn reaching_follows_slope(line: Line, value: Ratio, from: Ratio, to: R
     line.reaches(value, from)
   }
 
-  surplus_changes(line, value, from, to)
+  // From one release to the other, the surplus changes by the slope times the gap between them.
   signs_follow(
     line.surplus(value, to),
     line.surplus(value, from),

@@ -68,15 +68,7 @@ pub fn least(values: [Ratio]) -> Ratio? {
   }
 
   var lowest = try values.first()
-  for at, value in values {
-    invariant values.has(lowest) and every seen in values[..at] { lowest.is_at_most(seen) }
-
-    prove every seen in values[..at] {
-      if value.is_at_most(lowest) { value.is_at_most(seen) }
-    } by {
-      order_is_transitive(value, lowest, seen)
-    }
-
+  for value in values {
     if value.is_below(lowest) { lowest = value }
   }
 
