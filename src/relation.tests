@@ -64,6 +64,18 @@ test "a senior has first call on what a junior returns" {
     == ["0: [0, 0, 0] 0", "6: [3, 6, 0] 0", "10: [3, 10, 2] 0"]
 }
 
+test "a junior goes out of turn if their drain is the best way to supply someone more senior" {
+  // Down the river, the town would need all of a release of 100, and leave the orchard nothing.
+  expect bends("""
+    stretch a: from D, to A, loses 90%
+    stretch b: from A, to W
+    user town: at A, rank 1, takes up to 10
+    user orchard: at D, rank 2, takes up to 100
+    user farm: at D, rank 3, takes up to 20, returns 50% to A
+    """)
+    == ["0: [0, 0, 0] 0", "20: [10, 0, 20] 0", "120: [10, 100, 20] 0"]
+}
+
 test "more release can mean less arrival" {
   // The town needs both branches at first. As its own branch grows, the farm may drain the other.
   expect bends("""
