@@ -1,7 +1,9 @@
 // A slow model of one release, from the spec's words. It shares only the fractions and the river's
-// types with the program, and finds the takes by Fourier-Motzkin elimination.
+// types with the program. It works from the river as it was drawn, never from the program's reading
+// of it, and finds the takes by Fourier-Motzkin elimination.
 import ./ratio { Ratio }
-import ./river { River }
+import ./river { User }
+import ./samples { Sample }
 
 // A sum that has a weight for each user's take, and then a constant.
 type Sum = List<Ratio>
@@ -10,19 +12,19 @@ fn combined(a: Sum, factor: Ratio, b: Sum) -> Sum {
   List.filled_by(a.size, i => a[i].plus(factor.times(b[i])))
 }
 
-fn term(river: River, position: Int, weight: Ratio) -> Sum {
+fn term(river: Sample, position: Int, weight: Ratio) -> Sum {
   List.filled_by(river.users.size + 1, i => if i == position { weight } else { ratio.zero() })
 }
 
-fn constant(river: River, value: Ratio) -> Sum { term(river, river.users.size, value) }
+fn constant(river: Sample, value: Ratio) -> Sum { term(river, river.users.size, value) }
 
 // Returns what's left at each place after its users draw, supposing that just the chosen stretches
 // spill. A wrong supposition only ever leaves more water, so the truth is the least of them all.
-fn left_at_places(river: River, release: Ratio, spills: Set<Text>) -> List<Sum> {
+fn left_at_places(river: Sample, release: Ratio, spills: Set<Text>) -> List<Sum> {
   nothing = constant(river, ratio.zero())
-  var left = List.filled(river.places.size, nothing), sent_on = copy left
-  for place in river.flow_order {
-    var here = constant(river, if place == river.dam { release } else { ratio.zero() })
+  var left = List.filled(river.place_count, nothing), sent_on = copy left
+  for place in 0..river.place_count {
+    var here = constant(river, if place == 0 { release } else { ratio.zero() })
     for inflow in river.inflows {
       if inflow.at == place {
         here = combined(here, ratio.one(), constant(river, inflow.amount))
@@ -77,11 +79,24 @@ fn value(sum: Sum, takes: [Ratio]) -> Ratio {
   total
 }
 
-pub data Outcome { takes: List<Ratio>, arrival: Ratio }
+// The lower rank comes first, and of equal ranks the one who's listed first.
+fn is_senior(river: Sample, one: User, other: User) -> Bool {
+  if one.rank != other.rank { return one.rank < other.rank }
+  (above_other, _) = river.text.cut_text("user {other.name}:")
+  above_other.contains("user {one.name}:")
+}
+
+// The takes are by the users' names.
+pub data Outcome { takes: Map<Text, Ratio>, arrival: Ratio }
 
 // Each user in turn gets the most that any way of sharing could give them, given the seniors'
 // takes.
-pub fn outcome(river: River, release: Ratio) -> Outcome {
+pub fn outcome(sample: Sample, release: Ratio) -> Outcome {
+  var river = copy sample
+  for user in sample.users {
+    river.users[sample.users.count(other => is_senior(sample, other, user))] = user
+  }
+
   var suppositions: List<Set<Text>> = [Set()]
   for stretch in river.stretches.filter(each => each.spill is not none) {
     suppositions += suppositions.map(spills => spills.union(Set.of([stretch.name])))
@@ -106,6 +121,10 @@ pub fn outcome(river: River, release: Ratio) -> Outcome {
     takes.push(most else panic("an entitlement is a ceiling"))
   }
 
-  arrival = ratio.least(worlds.map(left => value(left[river.wetland], takes)))
-  Outcome { takes, arrival: arrival else panic("there's always a supposition") }
+  arrival = ratio.least(worlds.map(left => value(left[river.wetland()], takes)))
+  named = List.filled_by(takes.size, index => (copy river.users[index].name, copy takes[index]))
+  Outcome {
+    takes: Map.of_pairs(named),
+    arrival: arrival else panic("there's always a supposition"),
+  }
 }

@@ -60,12 +60,12 @@ test "each branch that leads from the dam to the wetland has its limit, and no o
 
 test "the model agrees that the release is enough, and that no smaller one is" (seed: u32) {
   set_time_limit(120s)
-  sample = samples.random_river(seed)
-  found = make(sample)
+  sample = samples.draw(seed)
+  found = make(sample.river())
   arrival = model.outcome(sample, found.release).arrival
   expect arrival == found.accounts.in_units(found.accounts.delivered)
   expect (found.verdict is :reached) == not arrival.is_below(sample.target)
-  expect can_release(sample, found.release)
+  expect sample.allows(found.release)
 
   if found.release.is_positive() {
     goal = if found.verdict is :reached { sample.target } else { arrival }
@@ -77,7 +77,7 @@ test "the model agrees that the release is enough, and that no smaller one is" (
 
   if found.verdict is not :reached {
     for more in [1, 3, 10, 30, 100, 1_000_000_000].map(each => ratio.whole(each)) {
-      if can_release(sample, more) {
+      if sample.allows(more) {
         expect not arrival.is_below(model.outcome(sample, more).arrival)
       }
     }

@@ -98,14 +98,16 @@ fn probes(segment: Segment) -> List<Ratio> {
 
 test "the takes and the arrival match the model's, all along the curve" (seed: u32) {
   set_time_limit(120s)
-  sample = samples.random_river(seed)
-  segments = trace_curve(sample)
+  sample = samples.draw(seed)
+  described = sample.river()
+  segments = trace_curve(described)
   expect segments[0].start.is_zero()
   for index, segment in segments {
     expect segment.end == segments.get(index + 1)?.start
     for release in probes(segment) {
       expect segment.covers(release)
-      takes = segment.takes.map(each => each.at(release))
+      var takes = Map<Text, Ratio>()
+      for at, user in described.users { takes[user.name] = segment.takes[at].at(release) }
       expect model.outcome(sample, release)
         == model.Outcome { takes, arrival: segment.arrival.at(release) }
     }

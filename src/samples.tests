@@ -1,61 +1,143 @@
 // Small random rivers for the tests. Their figures come from short lists, so that ties are common.
 import random
 import ./description
-import ./river { River }
+import ./ratio { Ratio }
+import ./river { Inflow, Place, River, Spill, Stretch, User }
+
+// A river as it was drawn, and its description. The model works from the first and the program from
+// the second, so a description that's misread makes them differ.
+//
+// Water only flows to later places, so the dam is the first and the wetland is the last.
+pub data Sample {
+  place_count: Size,
+  max_release: Ratio?,
+  target: Ratio,
+  stretches: List<Stretch> = [],
+  inflows: List<Inflow> = [],
+  users: List<User> = [],  // in no order
+  text: Text = "",
+}
+
+pub fn Sample.wetland(self) -> Place { @place_count - 1 }
+pub fn Sample.river(self) -> River { description.read(@text) }
+
+pub fn Sample.allows(self, release: Ratio) -> Bool {
+  not (@max_release is some(most) and most.is_below(release))
+}
 
 const percentages: List<Text> = ["0", "10", "12.5", "20", "50", "50", "75", "100"]
 const amounts: List<Text> = ["0", "1", "2", "2.5", "4", "5", "8", "10", "20"]
 
-// The main stem runs through the first five, and a branch or a drain may go to any later place.
-const places: List<Text> = ["D", "A", "B", "C", "W", "E"]
-
-fn pick(edit rng: random.Rng, choices: [Text]) -> Text { choices[rng.below(choices.size)] }
-
-fn losses(edit rng: random.Rng) -> Text {
-  var details = ""
-  if rng.below(3) == 0 {
-    share = if rng.below(2) == 0 { "100" } else { pick(edit rng, percentages) }
-    details.add(", spills {share}% above {pick(edit rng, amounts)}")
-  }
-
-  if rng.below(2) == 0 { details.add(", loses {pick(edit rng, percentages)}%") }
-  details
+fn pick(edit rng: random.Rng, choices: [Text]) -> Ratio {
+  ratio.parse_decimal(choices[rng.below(choices.size)]) else panic("the choices are numbers")
 }
 
-pub fn random_description(seed: u32) -> Text {
-  var rng = random.new(seed)
-  var text = if rng.below(3) == 0 {
-    "dam D: releases at most {pick(edit rng, amounts)}"
+fn pick_share(edit rng: random.Rng) -> Ratio { pick(edit rng, percentages).over(ratio.whole(100)) }
+
+fn Sample.place_from(self, edit rng: random.Rng, first: Place) -> Place {
+  first + rng.below(@place_count - first)
+}
+
+// Divides all that leaves a place among stretches to these others.
+fn Sample.add_branches(edit self, edit rng: random.Rng, from: Place, destinations: [Place]) {
+  var rest = ratio.one()
+  for at, to in reverse destinations {
+    share = if at == 0 { rest } else { rest.times(pick_share(edit rng)) }
+    rest = rest.minus(share)
+
+    var spill: Spill? = none
+    if rng.below(3) == 0 {
+      spilled = if rng.below(2) == 0 { ratio.one() } else { pick_share(edit rng) }
+      spill = Spill { share: spilled, threshold: pick(edit rng, amounts) }
+    }
+
+    loss = if rng.below(2) == 0 { pick_share(edit rng) } else { ratio.zero() }
+    @stretches.push(Stretch { name: "S{@stretches.size}", from, to, share, spill, loss })
+  }
+}
+
+fn Sample.add_inflow(edit self, edit rng: random.Rng, at: Place) {
+  @inflows.push(Inflow { name: "I{@inflows.size}", at, amount: pick(edit rng, amounts) })
+}
+
+fn Sample.add_user(edit self, edit rng: random.Rng) {
+  at = rng.below(@wetland())
+  @users.push(User {
+    name: "U{@users.size}",
+    at,
+    rank: [1, 2, 3, 10][rng.below(4)],
+    entitlement: pick(edit rng, amounts),
+    returned: pick_share(edit rng),
+    returns_to: @place_from(edit rng, at),
+  })
+}
+
+fn decimal(value: Ratio) -> Text { value.to_fixed(6).without_trailing_zeros() }
+fn percent(share: Ratio) -> Text { "{decimal(share.times(ratio.whole(100)))}%" }
+
+fn stretch_line(stretch: Stretch, names_share: Bool) -> Text {
+  var line = "stretch {stretch.name}: from P{stretch.from}, to P{stretch.to}"
+  if names_share { line.add(", carries {percent(stretch.share)}") }
+  if stretch.spill is some(spill) {
+    line.add(", spills {percent(spill.share)} above {decimal(spill.threshold)}")
+  }
+
+  if not stretch.loss.is_zero() { line.add(", loses {percent(stretch.loss)}") }
+  line
+}
+
+fn user_line(user: User, names_own_place: Bool) -> Text {
+  start = "user {user.name}: at P{user.at}, rank {user.rank}, "
+    + "takes up to {decimal(user.entitlement)}, returns {percent(user.returned)}"
+  if names_own_place or user.returns_to != user.at {
+    "{start} to P{user.returns_to}"
   } else {
-    "dam D"
+    start
   }
-
-  text.add("\nwetland W: needs {pick(edit rng, amounts)}\nend E\ninflow Spring: at E, brings 1\n")
-
-  for at, place in places[..4] {
-    text.add("stretch {place} stem: from {place}, to {places[at + 1]}{losses(edit rng)}\n")
-    if rng.below(2) == 0 {
-      to = pick(edit rng, places[at + 1..])
-      share = pick(edit rng, percentages)
-      text.add(
-        "stretch {place} branch: from {place}, to {to}, carries {share}%{losses(edit rng)}\n"
-      )
-    }
-
-    if at > 0 and rng.below(4) == 0 {
-      text.add("inflow {place} creek: at {place}, brings {pick(edit rng, amounts)}\n")
-    }
-  }
-
-  for user in 0..rng.below(5) {
-    at = [0, 1, 2, 3, 5][rng.below(5)]
-    rank = 1 + rng.below(4)
-    text.add("user U{user}: at {places[at]}, rank {rank}, takes up to {pick(edit rng, amounts)}")
-    returned = pick(edit rng, percentages)
-    text.add(", returns {returned}% to {pick(edit rng, places[at..])}\n")
-  }
-
-  text
 }
 
-pub fn random_river(seed: u32) -> River { description.read(random_description(seed)) }
+// Writes the lines in any order, and leaves out some of what may be left out.
+fn Sample.describe(self, edit rng: random.Rng) -> Text {
+  outlet = @max_release.map(most => ": releases at most {decimal(most)}") else ""
+  var lines: List<Text> = ["dam P0{outlet}", "wetland P{@wetland()}: needs {decimal(@target)}"]
+  for place in 0..@wetland() {
+    branches = @stretches.filter(stretch => stretch.from == place)
+    if branches.is_empty() { lines.push("end P{place}") }
+    unnamed = rng.below(branches.size + 1)
+    for at, stretch in branches {
+      lines.push(stretch_line(stretch, names_share: at != unnamed))
+    }
+  }
+
+  for inflow in @inflows {
+    lines.push("inflow {inflow.name}: at P{inflow.at}, brings {decimal(inflow.amount)}")
+  }
+
+  for user in @users {
+    lines.push(user_line(user, names_own_place: rng.below(2) == 0))
+  }
+
+  rng.shuffle(edit lines)
+  lines.join("\n")
+}
+
+// The main stem runs through the first four places, and the fifth is an end.
+pub fn draw(seed: u32) -> Sample {
+  var rng = random.new(seed)
+  max_release: Ratio? = if rng.below(3) == 0 { pick(edit rng, amounts) } else { none }
+  var sample = Sample { place_count: 6, max_release, target: pick(edit rng, amounts) }
+  sample.add_inflow(edit rng, 4)
+  for place, next in [1, 2, 3, 5] {
+    var destinations: List<Place> = [next]
+    if rng.below(2) == 0 { destinations.push(sample.place_from(edit rng, place + 1)) }
+    sample.add_branches(edit rng, place, destinations)
+    if place > 0 and rng.below(4) == 0 { sample.add_inflow(edit rng, place) }
+  }
+
+  for _ in 0..rng.below(5) { sample.add_user(edit rng) }
+  sample.text = sample.describe(edit rng)
+  sample
+}
+
+pub fn random_description(seed: u32) -> Text { draw(seed).text }
+pub fn random_river(seed: u32) -> River { draw(seed).river() }
