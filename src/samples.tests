@@ -121,23 +121,72 @@ fn Sample.describe(self, edit rng: random.Rng) -> Text {
   lines.join("\n")
 }
 
-// The main stem runs through the first four places, and the fifth is an end.
-pub fn draw(seed: u32) -> Sample {
+// A stem runs from the dam to the wetland. Each place that's off it is an end, a side channel or
+// part of a tributary.
+fn Sample.add_stretches(edit self, edit rng: random.Rng) {
+  var on_stem = 0
+  for place in 0..@wetland() {
+    var destinations = List<Place>()
+    if place == on_stem {
+      on_stem = min(place + [1, 1, 1, 2, 3][rng.below(5)], @wetland())
+      destinations.push(on_stem)
+    } else if rng.below(2) == 0 {
+      continue
+    } else {
+      destinations.push(@place_from(edit rng, place + 1))
+    }
+
+    for _ in 0..[0, 0, 0, 1, 1, 2][rng.below(6)] {
+      destinations.push(@place_from(edit rng, place + 1))
+    }
+
+    @add_branches(edit rng, place, destinations)
+  }
+}
+
+fn Sample.add_inflows(edit self, edit rng: random.Rng) {
+  for place in 1..@place_count {
+    is_fed = @stretches.any(stretch => stretch.to == place)
+      or @users.any(user => user.returns_to == place and user.at != place)
+    if not is_fed { @add_inflow(edit rng, place) }
+    if rng.below(4) == 0 { @add_inflow(edit rng, place) }
+  }
+}
+
+// The default size is as much as the model can manage.
+pub fn draw(seed: u32, max_places: Size = 7, max_users: Size = 6) -> Sample {
   var rng = random.new(seed)
   max_release: Ratio? = if rng.below(3) == 0 { pick(edit rng, amounts) } else { none }
-  var sample = Sample { place_count: 6, max_release, target: pick(edit rng, amounts) }
-  sample.add_inflow(edit rng, 4)
-  for place, next in [1, 2, 3, 5] {
-    var destinations: List<Place> = [next]
-    if rng.below(2) == 0 { destinations.push(sample.place_from(edit rng, place + 1)) }
-    sample.add_branches(edit rng, place, destinations)
-    if place > 0 and rng.below(4) == 0 { sample.add_inflow(edit rng, place) }
-  }
-
-  for _ in 0..rng.below(5) { sample.add_user(edit rng) }
+  place_count = 2 + max(rng.below(max_places - 1), rng.below(max_places - 1))
+  var sample = Sample { place_count, max_release, target: pick(edit rng, amounts) }
+  sample.add_stretches(edit rng)
+  for _ in 0..rng.below(max_users + 1) { sample.add_user(edit rng) }
+  sample.add_inflows(edit rng)
   sample.text = sample.describe(edit rng)
   sample
 }
 
 pub fn random_description(seed: u32) -> Text { draw(seed).text }
 pub fn random_river(seed: u32) -> River { draw(seed).river() }
+
+fn is_common(has_feature: fn(Sample) -> Bool) -> Bool {
+  List.filled_by(200, seed => draw(u32(seed))).count(sample => has_feature(sample)) >= 10
+}
+
+test "every kind of river is drawn often" {
+  expect is_common(sample => sample.users.size == 6)
+  expect is_common(sample => sample.inflows.any(inflow => inflow.at == sample.wetland()))
+  expect is_common(sample => not sample.text.starts_with("dam"))
+
+  // A place divides three ways.
+  expect is_common(sample => {
+    sample.stretches.any(one => sample.stretches.count(other => other.from == one.from) == 3)
+  })
+
+  // A tributary has a stretch of its own.
+  expect is_common(sample => {
+    sample.stretches.any(
+      one => one.from > 0 and sample.stretches.all(other => other.to != one.from)
+    )
+  })
+}
