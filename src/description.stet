@@ -147,6 +147,18 @@ fn Draft.flow_order(self) -> List<Place> {
 }
 
 fn Draft.finish(self) -> River {
+  // The users are just those that were listed, and equal ranks stay in the order that they had.
+  claim if succeeds {
+    keeps_ties(result.users, @users, (one, other) => one.rank < other.rank)
+  }
+
+  // Nobody comes before a user who has a lower rank.
+  claim if succeeds {
+    every at, user in result.users {
+      every senior in result.users[..at] { senior.rank <= user.rank }
+    }
+  }
+
   (dam, max_release) = @dam else fail mistake("there's no dam")
   (wetland, target) = @wetland else fail mistake("there's no wetland")
 

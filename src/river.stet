@@ -35,7 +35,7 @@ pub data User {
 pub data River {
   unit: Text,
   places: List<Text>,
-  flow_order: List<Place>,  // Each place comes after all those that send it water.
+  flow_order: List<Place>,
   dam: Place,
   max_release: Amount?,
   wetland: Place,
@@ -43,6 +43,27 @@ pub data River {
   stretches: List<Stretch>,
   inflows: List<Inflow>,
   users: List<User>,  // The most senior is first.
+}
+  where is_in_rank_order(users),
+    lists_each_place_once(flow_order, places.size),
+    every stretch in stretches { is_upstream(flow_order, stretch.from, stretch.to) },
+    every user in users {
+      user.at < places.size
+        and (user.returns_to == user.at or is_upstream(flow_order, user.at, user.returns_to))
+    }
+
+fn is_in_rank_order(users: [User]) -> Bool {
+  every at in 1..users.size { users[at - 1].rank <= users[at].rank }
+}
+
+fn lists_each_place_once(order: [Place], place_count: Size) -> Bool {
+  order.size == place_count
+    and every place in 0..place_count { order.has(place) }
+    and every at, place in order { place < place_count and order.find(place) == at }
+}
+
+fn is_upstream(order: [Place], upper: Place, lower: Place) -> Bool {
+  order.find(upper) is some(first) and order.find(lower) is some(second) and first < second
 }
 
 fn positions_where<T>(items: [T], matches: fn(T) -> Bool) -> List<Size> {
