@@ -3,8 +3,9 @@
 // The sums are done in whole drops, where a drop is so small that every amount and every percentage
 // comes out as a whole number of them. So nothing is rounded.
 import big { Nat }
+import ./laws { measures }
 import ./ratio { Ratio }
-import ./river { Amount, River, Share, Stretch, User }
+import ./river { Amount, Place, River, Share, Spill, Stretch, User }
 
 // What one user took, and what became of it. `user` is a position in `River.users`.
 pub data Use { user: Size, taken: Nat, returned: Nat, consumed: Nat }
@@ -12,7 +13,7 @@ pub data Use { user: Size, taken: Nat, returned: Nat, consumed: Nat }
 // What became of the water in one stretch. `stretch` is a position in `River.stretches`.
 pub data Passage { stretch: Size, entered: Nat, spilled: Nat, lost: Nat, passed: Nat }
 
-// The lists of uses and passages run downstream.
+// The lists are in the same order as the river's.
 pub type Accounts {
   pub readonly drops_per_unit: Nat,
   pub readonly released: Nat,
@@ -33,19 +34,20 @@ pub spec fn total_lost(passages: [Passage]) -> Int {
   passages.sum(each => each.spilled.value() + each.lost.value())
 }
 
-// Whether this many drops make exactly that amount.
-pub spec fn measures(drops: Nat, amount: Ratio, drops_per_unit: Nat) -> Bool {
-  amount.equals(drops.value(), drops_per_unit.value())
-}
-
-pub spec fn is_within_entitlement(use: Use, users: [User], drops_per_unit: Nat) -> Bool {
-  use.user < users.size
-    and use.taken.value() * users[use.user].entitlement.bottom()
-      <= users[use.user].entitlement.top() * drops_per_unit.value()
-}
-
 pub fn Accounts.in_units(self, drops: Nat) -> Ratio {
   ratio.fraction(drops.to_integer(), @drops_per_unit.to_integer())
+}
+
+pub fn Accounts.uses_downstream(self, river: River) -> List<Use> {
+  claim is_permutation(result, @uses)
+
+  @uses.sorted_by(use => river.step_of(river.users[use.user].at))
+}
+
+pub fn Accounts.passages_downstream(self, river: River) -> List<Passage> {
+  claim is_permutation(result, @passages)
+
+  @passages.sorted_by(passage => river.step_of(river.stretches[passage.stretch].from))
 }
 
 // A drop has to divide each amount, and then go through every percentage that water may meet.
@@ -102,54 +104,144 @@ fn take_from(edit pools: List<Nat>, place: Size, drops: Nat) {
   pools[place] = without(pools[place], drops)
 }
 
+fn spill_from(entered: Nat, spill: Spill, drops_per_unit: Nat) -> Nat {
+  claim laws.is_true_spill(result, entered, spill, drops_per_unit)
+
+  threshold = scale(drops_per_unit, spill.threshold)
+  prove laws.excess(entered, spill.threshold, drops_per_unit)
+    == (entered.value() - threshold.value()) * spill.threshold.bottom()
+  excess = entered.checked_sub(threshold) else return Nat.zero()
+  scale(excess, spill.share)
+}
+
 fn pass_through(index: Size, stretch: Stretch, take entered: Nat, drops_per_unit: Nat) -> Passage {
-  claim result.entered == old entered
-  claim result.entered.value()
-    == result.spilled.value() + result.lost.value() + result.passed.value()
+  claim result.stretch == index and result.entered == old entered
+  claim laws.is_true_passage(result, stretch, drops_per_unit)
 
-  var spilled = Nat.zero()
-  if stretch.spill is some(spill)
-      and entered.checked_sub(scale(drops_per_unit, spill.threshold)) is some(excess) {
-    spilled = scale(excess, spill.share)
-  }
-
+  spilled = stretch.spill.map(spill => spill_from(entered, spill, drops_per_unit)) else Nat.zero()
   in_channel = without(entered, spilled)
   lost = scale(in_channel, stretch.loss)
   Passage { stretch: index, entered, spilled, lost, passed: without(in_channel, lost) }
 }
 
 // A user takes their allowance, as far as their entitlement and the water that's there allow.
-fn draw(index: Size, users: [User], allowance: Amount, available: Nat, drops_per_unit: Nat) -> Use {
-  claim is_within_entitlement(result, users, drops_per_unit)
+fn draw(index: Size, user: User, allowance: Amount, available: Nat, drops_per_unit: Nat) -> Use {
+  claim result.user == index and laws.is_true_use(result, user, drops_per_unit)
   claim result.taken.value() <= available.value()
-  claim result.taken.value() == result.returned.value() + result.consumed.value()
 
-  user = users[index]
   wanted = smaller(scale(drops_per_unit, allowance), scale(drops_per_unit, user.entitlement))
   taken = smaller(wanted, available)
   returned = scale(taken, user.returned)
   Use { user: index, taken, returned, consumed: without(taken, returned) }
 }
 
+// The accounts so far. The entries for places that haven't been reached are blank.
+type Ledger {
+  drops_per_unit: Nat,
+  pools: List<Nat>,  // for each place, the water that has reached it and hasn't yet moved on
+  uses: List<Use>,
+  passages: List<Passage>,
+}
+
+fn blank_use(user: Size) -> Use {
+  Use { user, taken: Nat.zero(), returned: Nat.zero(), consumed: Nat.zero() }
+}
+
+fn blank_passage(stretch: Size) -> Passage {
+  Passage {
+    stretch,
+    entered: Nat.zero(),
+    spilled: Nat.zero(),
+    lost: Nat.zero(),
+    passed: Nat.zero(),
+  }
+}
+
+spec fn Use.is_blank(self) -> Bool {
+  @taken.value() == 0 and @returned.value() == 0 and @consumed.value() == 0
+}
+
+spec fn Passage.is_blank(self) -> Bool {
+  @entered.value() == 0 and @spilled.value() == 0 and @lost.value() == 0 and @passed.value() == 0
+}
+
+spec fn Ledger.total(self) -> Int {
+  total(@pools) + total_consumed(@uses) + total_lost(@passages)
+}
+
+// The entries of the first `count` users at this place are filled in, as are all those upstream.
+spec fn Ledger.has_uses(self, river: River, step: Int, count: Int) -> Bool {
+  @uses.size == river.users.size and every index, user in river.users {
+    @uses[index].user == index
+      and if river.step_of(user.at) < step + Int(index < count) {
+        laws.is_true_use(@uses[index], user, @drops_per_unit)
+      } else {
+        @uses[index].is_blank()
+      }
+  }
+}
+
+spec fn Ledger.has_passages(self, river: River, step: Int, count: Int) -> Bool {
+  @passages.size == river.stretches.size and every index, stretch in river.stretches {
+    @passages[index].stretch == index
+      and if river.step_of(stretch.from) < step + Int(index < count) {
+        laws.is_true_passage(@passages[index], stretch, @drops_per_unit)
+      } else {
+        @passages[index].is_blank()
+      }
+  }
+}
+
+fn Ledger.serve_users(edit self, river: River, place: Place, allowances: [Amount]) {
+  proved require place < river.places.size and @has_uses(river, river.step_of(place), 0)
+  claim @has_uses(river, river.step_of(place) + 1, 0)
+  claim @total() == (old self).total()
+  claim @passages == old @passages and @drops_per_unit == old @drops_per_unit
+
+  // What's returned here comes back below the users, so it's never available to them.
+  var available = @pools[place]
+  for index, user in river.users {
+    // What a user takes is either consumed or put back in a pool.
+    invariant @total() == (old self).total()
+    invariant @has_uses(river, river.step_of(place), index)
+
+    if user.at != place { continue }
+    use = draw(index, user, allowances[index], available, @drops_per_unit)
+    available = without(available, use.taken)
+    take_from(edit @pools, place, use.taken)
+    add_to(edit @pools, user.returns_to, use.returned)
+    @uses[index] = use
+  }
+}
+
+fn Ledger.send_on(edit self, river: River, place: Place) {
+  proved require place < river.places.size and @has_passages(river, river.step_of(place), 0)
+  claim @has_passages(river, river.step_of(place) + 1, 0)
+  claim @total() == (old self).total()
+  claim @uses == old @uses and @drops_per_unit == old @drops_per_unit
+
+  leaving = @pools[place]
+  for index, stretch in river.stretches {
+    invariant @total() == (old self).total()
+    invariant @has_passages(river, river.step_of(place), index)
+
+    if stretch.from != place { continue }
+    passage = pass_through(index, stretch, scale(leaving, stretch.share), @drops_per_unit)
+    take_from(edit @pools, place, passage.entered)
+    add_to(edit @pools, stretch.to, passage.passed)
+    @passages[index] = passage
+  }
+}
+
 // `allowances` says how much each user is let take, which is how the ranks come in.
 pub fn follow(river: River, release: Amount, allowances: [Amount]) -> Accounts {
   require allowances.size == river.users.size
-  claim result.drops_per_unit.value() > 0
-  claim measures(result.released, release, result.drops_per_unit)
-  claim result.inflows.size == river.inflows.size
-  claim every index, inflow in river.inflows {
-    measures(result.inflows[index], inflow.amount, result.drops_per_unit)
-  }
-
-  claim every use in result.uses {
-    is_within_entitlement(use, river.users, result.drops_per_unit)
-  }
+  claim laws.are_kept(result, river, release)
 
   drops_per_unit = count_drops_per_unit(river, release, allowances)
   released = scale(drops_per_unit, release)
   inflows = river.inflows.map(inflow => scale(drops_per_unit, inflow.amount))
 
-  // Each place's pool holds the water that has reached it and hasn't yet moved on.
   var pools = List.filled(river.places.size, Nat.zero())
   add_to(edit pools, river.dam, released)
   for index, inflow in river.inflows {
@@ -158,37 +250,26 @@ pub fn follow(river: River, release: Amount, allowances: [Amount]) -> Accounts {
     add_to(edit pools, inflow.at, inflows[index])
   }
 
-  var uses = List<Use>(), passages = List<Passage>()
-  spec supplied = released.value() + total(inflows)
-  for place in river.flow_order {
-    invariant supplied == total(pools) + total_consumed(uses) + total_lost(passages)
-
-    // What's returned here comes back below the users, so it's never available to them.
-    var available = pools[place]
-    for index in river.users_at(place) {
-      // What a user takes is either consumed or put back in a pool.
-      invariant supplied == total(pools) + total_consumed(uses) + total_lost(passages)
-
-      use = draw(index, river.users, allowances[index], available, drops_per_unit)
-      available = without(available, use.taken)
-      take_from(edit pools, place, use.taken)
-      add_to(edit pools, river.users[index].returns_to, use.returned)
-      uses.push(use)
-    }
-
-    leaving = pools[place]
-    for index in river.stretches_from(place) {
-      invariant supplied == total(pools) + total_consumed(uses) + total_lost(passages)
-
-      stretch = river.stretches[index]
-      passage = pass_through(index, stretch, scale(leaving, stretch.share), drops_per_unit)
-      take_from(edit pools, place, passage.entered)
-      add_to(edit pools, stretch.to, passage.passed)
-      passages.push(passage)
-    }
+  var ledger = Ledger {
+    drops_per_unit,
+    pools,
+    uses: List.filled_by(river.users.size, index => blank_use(index)),
+    passages: List.filled_by(river.stretches.size, index => blank_passage(index)),
   }
 
-  delivered = pools[river.wetland]
-  take_from(edit pools, river.wetland, delivered)
-  Accounts { drops_per_unit, released, inflows, uses, passages, delivered, outflows: pools }
+  for step, place in river.flow_order {
+    invariant ledger.total() == released.value() + total(inflows)
+    invariant ledger.drops_per_unit == drops_per_unit
+    invariant ledger.has_uses(river, step, 0) and ledger.has_passages(river, step, 0)
+
+    prove river.step_of(place) == step
+    ledger.serve_users(river, place, allowances)
+    ledger.send_on(river, place)
+  }
+
+  Ledger { pools: reached, uses, passages, .. } = take ledger
+  var outflows = reached
+  delivered = outflows[river.wetland]
+  take_from(edit outflows, river.wetland, delivered)
+  Accounts { drops_per_unit, released, inflows, uses, passages, delivered, outflows }
 }

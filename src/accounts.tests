@@ -11,7 +11,7 @@ test "a release is followed down the example, as it was by hand" {
 
   // Dubbo gets 3840 + 150 and sends on 3230. Warren gets 2907 and sends on 2607.
   expect found.uses.map(use => found.figures([use.taken, use.returned, use.consumed]))
-    == ["100 40 60", "700 0 700", "300 60 240", "60 0 60"]
+    == ["100 40 60", "60 0 60", "700 0 700", "300 60 240"]
   expect found.passages.map(each => found.figures([each.entered, each.spilled, each.lost])) == [
     "4000 0 160",
     "3230 0 323",

@@ -2,6 +2,7 @@
 import graph
 import ./accounts { Accounts }
 import ./curve { Segment }
+import ./laws
 import ./ratio { Ratio }
 import ./relation
 import ./river { Amount, Place, River }
@@ -26,10 +27,7 @@ pub data Plan {
 
 // The accounts are worked out apart from the curve, so each run checks one against the other.
 fn accounts_at(river: River, segments: [Segment], release: Ratio) -> Accounts {
-  claim accounts.measures(result.released, release, result.drops_per_unit)
-  claim every use in result.uses {
-    accounts.is_within_entitlement(use, river.users, result.drops_per_unit)
-  }
+  claim laws.are_kept(result, river, release)
 
   segment = curve.segment_at(segments, release)
   takes: List<Amount> = segment.takes.map(each => each.at(release))
@@ -58,7 +56,7 @@ fn blockage(river: River, flood: Accounts, passage: accounts.Passage) -> Blockag
 fn find_limits(river: River, whole_curve: [Segment]) -> List<Limit> {
   flood = accounts_at(river, whole_curve, whole_curve[whole_curve.size - 1].start)
   var blocked = List<Limit>(), open_sources = List.filled(river.places.size, List<Place>())
-  for passage in flood.passages {
+  for passage in flood.passages_downstream(river) {
     stretch = river.stretches[passage.stretch]
     match blockage(river, flood, passage) {
       some(found) => blocked.push(Limit { stretch: passage.stretch, blockage: found })
@@ -87,10 +85,7 @@ pub fn can_release(river: River, release: Ratio) -> Bool {
 }
 
 pub fn make(river: River) -> Plan {
-  claim accounts.measures(result.accounts.released, result.release, result.accounts.drops_per_unit)
-  claim every use in result.accounts.uses {
-    accounts.is_within_entitlement(use, river.users, result.accounts.drops_per_unit)
-  }
+  claim laws.are_kept(result.accounts, river, result.release)
 
   // The dam is never said to reach the target by a release that it can't make.
   claim if result.verdict is :reached { is_within_outlet(river, result.release) }

@@ -120,7 +120,7 @@ test "the river can really supply those takes, and then delivers that arrival" (
     for release in probes(segment) {
       takes = segment.takes.map(each => each.at(release))
       found = accounts.follow(sample, release, takes.map(each => each))
-      expect found.uses.sorted_by(use => use.user).map(use => found.in_units(use.taken)) == takes
+      expect found.uses.map(use => found.in_units(use.taken)) == takes
       expect found.in_units(found.delivered) == segment.arrival.at(release)
       for stretch in sample.stretches { expect found.outflows[stretch.from].is_zero() }
     }

@@ -113,8 +113,9 @@ fn Report.water_in(self) -> List<(Text, Nat)> {
 
 fn Report.water_out(self) -> List<(Text, Nat)> {
   books = @plan.accounts
-  var entries = books.uses.map(use => ("Consumed by {@river.users[use.user].name}", use.consumed))
-  for passage in books.passages {
+  var entries = books.uses_downstream(@river)
+    .map(use => ("Consumed by {@river.users[use.user].name}", use.consumed))
+  for passage in books.passages_downstream(@river) {
     name = @river.stretches[passage.stretch].name
     entries.push(("Spilled from {name}", passage.spilled))
     entries.push(("Lost along {name}", passage.lost))
@@ -149,7 +150,7 @@ fn Report.users(self) -> Text {
   if @river.users.is_empty() { return "" }
 
   var rows: List<List<Text>> = [["Rank", "User", "Entitlement", "Takes", "Returns"]]
-  for use in @plan.accounts.uses.sorted_by(each => each.user) {
+  for use in @plan.accounts.uses {
     user = @river.users[use.user]
     rows.push([
       "{user.rank}",

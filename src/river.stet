@@ -66,6 +66,9 @@ fn is_upstream(order: [Place], upper: Place, lower: Place) -> Bool {
   order.find(upper) is some(first) and order.find(lower) is some(second) and first < second
 }
 
+// How many places come before this one in the flow order.
+pub fn River.step_of(self, place: Place) -> Size { @flow_order.find(place) else @flow_order.size }
+
 fn positions_where<T>(items: [T], matches: fn(T) -> Bool) -> List<Size> {
   var positions = List<Size>()
   for position, item in items {
