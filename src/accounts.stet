@@ -2,6 +2,8 @@
 //
 // The sums are done in whole drops, where a drop is so small that every amount and every percentage
 // comes out as a whole number of them. So nothing is rounded.
+part proofs/ledger
+
 import big { Nat }
 import ./laws { measures }
 import ./ratio { Ratio }
@@ -13,6 +15,9 @@ pub data Use { user: Size, taken: Nat, returned: Nat, consumed: Nat }
 // What became of the water in one stretch. `stretch` is a position in `River.stretches`.
 pub data Passage { stretch: Size, entered: Nat, spilled: Nat, lost: Nat, passed: Nat }
 
+// What the users at one place left in the river, and what flows on with the water they put back.
+pub data Junction { left: Nat, leaving: Nat }
+
 // The lists are in the same order as the river's.
 pub type Accounts {
   pub readonly drops_per_unit: Nat,
@@ -20,6 +25,7 @@ pub type Accounts {
   pub readonly inflows: List<Nat>,
   pub readonly uses: List<Use>,
   pub readonly passages: List<Passage>,
+  pub readonly junctions: List<Junction>,
   pub readonly delivered: Nat,
   pub readonly outflows: List<Nat>,  // for each place, what runs off the end of the river there
 }
@@ -94,12 +100,20 @@ fn smaller(a: Nat, b: Nat) -> Nat {
 
 fn add_to(edit pools: List<Nat>, place: Size, drops: Nat) {
   claim total(pools) == total(old pools) + drops.value()
+  claim pools.size == (old pools).size and place < pools.size
+  claim every other, pool in pools {
+    pool.value() == (old pools)[other].value() + if other == place { drops.value() } else { 0 }
+  }
 
   pools[place] = pools[place].add(drops)
 }
 
 fn take_from(edit pools: List<Nat>, place: Size, drops: Nat) {
   claim total(pools) == total(old pools) - drops.value()
+  claim pools.size == (old pools).size and place < pools.size
+  claim every other, pool in pools {
+    pool.value() == (old pools)[other].value() - if other == place { drops.value() } else { 0 }
+  }
 
   pools[place] = without(pools[place], drops)
 }
@@ -141,6 +155,7 @@ type Ledger {
   pools: List<Nat>,  // for each place, the water that has reached it and hasn't yet moved on
   uses: List<Use>,
   passages: List<Passage>,
+  junctions: List<Junction>,
 }
 
 fn blank_use(user: Size) -> Use {
@@ -157,53 +172,20 @@ fn blank_passage(stretch: Size) -> Passage {
   }
 }
 
-spec fn Use.is_blank(self) -> Bool {
-  @taken.value() == 0 and @returned.value() == 0 and @consumed.value() == 0
-}
-
-spec fn Passage.is_blank(self) -> Bool {
-  @entered.value() == 0 and @spilled.value() == 0 and @lost.value() == 0 and @passed.value() == 0
-}
-
-spec fn Ledger.total(self) -> Int {
-  total(@pools) + total_consumed(@uses) + total_lost(@passages)
-}
-
-// The entries of the first `count` users at this place are filled in, as are all those upstream.
-spec fn Ledger.has_uses(self, river: River, step: Int, count: Int) -> Bool {
-  @uses.size == river.users.size and every index, user in river.users {
-    @uses[index].user == index
-      and if river.step_of(user.at) < step + Int(index < count) {
-        laws.is_true_use(@uses[index], user, @drops_per_unit)
-      } else {
-        @uses[index].is_blank()
-      }
-  }
-}
-
-spec fn Ledger.has_passages(self, river: River, step: Int, count: Int) -> Bool {
-  @passages.size == river.stretches.size and every index, stretch in river.stretches {
-    @passages[index].stretch == index
-      and if river.step_of(stretch.from) < step + Int(index < count) {
-        laws.is_true_passage(@passages[index], stretch, @drops_per_unit)
-      } else {
-        @passages[index].is_blank()
-      }
-  }
-}
-
-fn Ledger.serve_users(edit self, river: River, place: Place, allowances: [Amount]) {
-  proved require place < river.places.size and @has_uses(river, river.step_of(place), 0)
+// Returns what the users leave.
+fn Ledger.serve_users(edit self, river: River, place: Place, allowances: [Amount]) -> Nat {
+  proved require place < river.places.size and @pools.size == river.places.size
+  proved require @has_uses(river, river.step_of(place), 0)
   claim @has_uses(river, river.step_of(place) + 1, 0)
-  claim @total() == (old self).total()
-  claim @passages == old @passages and @drops_per_unit == old @drops_per_unit
+  claim @has_only_served(old self, river, place, result)
+  claim @passages == old @passages and @junctions == old @junctions
+  claim @drops_per_unit == old @drops_per_unit
 
   // What's returned here comes back below the users, so it's never available to them.
   var available = @pools[place]
   for index, user in river.users {
-    // What a user takes is either consumed or put back in a pool.
-    invariant @total() == (old self).total()
     invariant @has_uses(river, river.step_of(place), index)
+    invariant @has_only_served(old self, river, place, available)
 
     if user.at != place { continue }
     use = draw(index, user, allowances[index], available, @drops_per_unit)
@@ -212,18 +194,29 @@ fn Ledger.serve_users(edit self, river: River, place: Place, allowances: [Amount
     add_to(edit @pools, user.returns_to, use.returned)
     @uses[index] = use
   }
+
+  available
 }
 
 fn Ledger.send_on(edit self, river: River, place: Place) {
-  proved require place < river.places.size and @has_passages(river, river.step_of(place), 0)
+  proved require place < river.places.size and @pools.size == river.places.size
+  proved require @has_passages(river, river.step_of(place), 0)
   claim @has_passages(river, river.step_of(place) + 1, 0)
-  claim @total() == (old self).total()
-  claim @uses == old @uses and @drops_per_unit == old @drops_per_unit
+  claim @has_only_sent(old self, river, place)
+  claim if laws.has_way_out(river, place) {
+    @pools[place].value() == 0
+  } else {
+    @pools == old @pools
+  }
 
-  leaving = @pools[place]
+  claim @uses == old @uses and @junctions == old @junctions
+  claim @drops_per_unit == old @drops_per_unit
+
+  if not river.stretches.any(stretch => stretch.from == place) { return }
+  leaving = @junctions[place].leaving
   for index, stretch in river.stretches {
-    invariant @total() == (old self).total()
     invariant @has_passages(river, river.step_of(place), index)
+    invariant @has_only_sent(old self, river, place)
 
     if stretch.from != place { continue }
     passage = pass_through(index, stretch, scale(leaving, stretch.share), @drops_per_unit)
@@ -231,6 +224,59 @@ fn Ledger.send_on(edit self, river: River, place: Place) {
     add_to(edit @pools, stretch.to, passage.passed)
     @passages[index] = passage
   }
+
+  if not @pools[place].is_zero() { panic("the stretches from a place carry all of its water") }
+}
+
+fn Ledger.settle(
+  edit self,
+  river: River,
+  place: Place,
+  allowances: [Amount],
+  supplies: ProofOnly<List<Nat>>,
+) {
+  proved require place < river.places.size and @is_done_above(river, supplies, river.step_of(place))
+  claim @is_done_above(river, supplies, river.step_of(place) + 1)
+  claim @drops_per_unit == old @drops_per_unit
+
+  left = @serve_users(river, place, allowances)
+  @junctions[place] = Junction { left, leaving: @pools[place] }
+  @send_on(river, place)
+}
+
+fn Ledger.new(river: River, supplies: [Nat], drops_per_unit: Nat) -> Ledger {
+  require supplies.size == river.places.size
+  claim result.is_done_above(river, supplies, 0) and result.drops_per_unit == drops_per_unit
+
+  Ledger {
+    drops_per_unit,
+    pools: supplies,
+    uses: List.filled_by(river.users.size, index => blank_use(index)),
+    passages: List.filled_by(river.stretches.size, index => blank_passage(index)),
+    junctions: List.filled(river.places.size, Junction { left: Nat.zero(), leaving: Nat.zero() }),
+  }
+}
+
+// Returns what comes to each place from outside the river.
+fn supply(river: River, released: Nat, inflows: [Nat]) -> List<Nat> {
+  require inflows.size == river.inflows.size
+  claim result.size == river.places.size and total(result) == released.value() + total(inflows)
+  claim every place, drops in result {
+    drops.value() == laws.supplied_to(river, released, inflows, place)
+  }
+
+  var pools = List.filled(river.places.size, Nat.zero())
+  add_to(edit pools, river.dam, released)
+  for index, inflow in river.inflows {
+    invariant total(pools) == released.value() + total(inflows[..index])
+    invariant every place, drops in pools {
+      drops.value() == laws.supplied_to(river, released, inflows[..index], place)
+    }
+
+    add_to(edit pools, inflow.at, inflows[index])
+  }
+
+  pools
 }
 
 // `allowances` says how much each user is let take, which is how the ranks come in.
@@ -241,35 +287,20 @@ pub fn follow(river: River, release: Amount, allowances: [Amount]) -> Accounts {
   drops_per_unit = count_drops_per_unit(river, release, allowances)
   released = scale(drops_per_unit, release)
   inflows = river.inflows.map(inflow => scale(drops_per_unit, inflow.amount))
+  supplies = supply(river, released, inflows)
 
-  var pools = List.filled(river.places.size, Nat.zero())
-  add_to(edit pools, river.dam, released)
-  for index, inflow in river.inflows {
-    invariant total(pools) == released.value() + total(inflows[..index])
-
-    add_to(edit pools, inflow.at, inflows[index])
-  }
-
-  var ledger = Ledger {
-    drops_per_unit,
-    pools,
-    uses: List.filled_by(river.users.size, index => blank_use(index)),
-    passages: List.filled_by(river.stretches.size, index => blank_passage(index)),
-  }
-
+  var ledger = Ledger(river, supplies, drops_per_unit)
   for step, place in river.flow_order {
-    invariant ledger.total() == released.value() + total(inflows)
     invariant ledger.drops_per_unit == drops_per_unit
-    invariant ledger.has_uses(river, step, 0) and ledger.has_passages(river, step, 0)
+    invariant ledger.is_done_above(river, supplies, step)
 
     prove river.step_of(place) == step
-    ledger.serve_users(river, place, allowances)
-    ledger.send_on(river, place)
+    ledger.settle(river, place, allowances, proof_only(supplies))
   }
 
-  Ledger { pools: reached, uses, passages, .. } = take ledger
-  var outflows = reached
+  Ledger { pools, uses, passages, junctions, .. } = take ledger
+  var outflows = pools
   delivered = outflows[river.wetland]
   take_from(edit outflows, river.wetland, delivered)
-  Accounts { drops_per_unit, released, inflows, uses, passages, delivered, outflows }
+  Accounts { drops_per_unit, released, inflows, uses, passages, junctions, delivered, outflows }
 }

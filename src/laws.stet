@@ -1,7 +1,7 @@
 // What it means for accounts to be true to a river, in README.md's words. Nothing here runs.
 // `accounts.follow` is proved to keep these laws.
 import big { Nat }
-import ./accounts { Accounts, Passage, Use }
+import ./accounts { Accounts, Junction, Passage, Use }
 import ./ratio { Ratio }
 import ./river { River, Spill, Stretch, User }
 
@@ -44,9 +44,107 @@ pub spec fn is_true_passage(passage: Passage, stretch: Stretch, drops_per_unit: 
     and passage.passed.value() == in_channel - passage.lost.value()
 }
 
-// Each inflow, user and stretch has just one entry, which is at its own position.
+pub spec fn takes_its_share(passage: Passage, stretch: Stretch, junctions: [Junction]) -> Bool {
+  stretch.from < junctions.size
+    and is_part(passage.entered.value(), stretch.share, junctions[stretch.from].leaving.value())
+}
+
+// These give an entry's places. One that isn't in the river is nowhere, which is -1.
+pub spec fn draws_at(river: River, use: Use) -> Int { river.users.get(use.user)?.at else -1 }
+
+pub spec fn returns_to(river: River, use: Use) -> Int {
+  river.users.get(use.user)?.returns_to else -1
+}
+
+pub spec fn top_of(river: River, passage: Passage) -> Int {
+  river.stretches.get(passage.stretch)?.from else -1
+}
+
+pub spec fn foot_of(river: River, passage: Passage) -> Int {
+  river.stretches.get(passage.stretch)?.to else -1
+}
+
+pub spec fn flowing_in(river: River, inflows: [Nat], place: Int) -> Int {
+  last = inflows.last() else return 0
+  is_here = river.inflows.get(inflows.size - 1) is some(inflow) and inflow.at == place
+  flowing_in(river, inflows[..inflows.size - 1], place) + if is_here { last.value() } else { 0 }
+}
+
+pub spec fn passed_to(river: River, passages: [Passage], place: Int) -> Int {
+  passages.sum(each => if foot_of(river, each) == place { each.passed.value() } else { 0 })
+}
+
+pub spec fn sent_from(river: River, passages: [Passage], place: Int) -> Int {
+  passages.sum(each => if top_of(river, each) == place { each.entered.value() } else { 0 })
+}
+
+pub spec fn taken_at(river: River, uses: [Use], place: Int) -> Int {
+  uses.sum(use => if draws_at(river, use) == place { use.taken.value() } else { 0 })
+}
+
+// What users at other places return to this one.
+pub spec fn drained_to(river: River, uses: [Use], place: Int) -> Int {
+  uses.sum(use => {
+    if returns_to(river, use) == place and draws_at(river, use) != place {
+      use.returned.value()
+    } else {
+      0
+    }
+  })
+}
+
+// What the users at this place return just below it.
+pub spec fn put_back_at(river: River, uses: [Use], place: Int) -> Int {
+  uses.sum(use => {
+    if returns_to(river, use) == place and draws_at(river, use) == place {
+      use.returned.value()
+    } else {
+      0
+    }
+  })
+}
+
+// What comes to a place from outside the river.
+pub spec fn supplied_to(river: River, released: Nat, inflows: [Nat], place: Int) -> Int {
+  flowing_in(river, inflows, place) + if place == river.dam { released.value() } else { 0 }
+}
+
+// The users take from what arrives. What's left is a Nat, so they never take water that isn't
+// there.
+pub spec fn is_true_junction(
+  junction: Junction,
+  river: River,
+  supplied: Int,
+  uses: [Use],
+  passages: [Passage],
+  place: Int,
+) -> Bool {
+  arriving = supplied + passed_to(river, passages, place) + drained_to(river, uses, place)
+  junction.left.value() == arriving - taken_at(river, uses, place)
+    and junction.leaving.value() == junction.left.value() + put_back_at(river, uses, place)
+}
+
+pub spec fn has_way_out(river: River, place: Int) -> Bool {
+  any stretch in river.stretches { stretch.from == place }
+}
+
+// What leaves a place enters its stretches. Only where there are none is it delivered, at the
+// wetland, or else lost past an end.
+spec fn is_true_way_out(books: Accounts, river: River, place: Int) -> Bool {
+  require 0 <= place < books.junctions.size and place < books.outflows.size
+
+  leaving = books.junctions[place].leaving.value()
+  kept = if has_way_out(river, place) { 0 } else { leaving }
+  sent_from(river, books.passages, place) == leaving - kept
+    and books.outflows[place].value() == (if place == river.wetland { 0 } else { kept })
+    and if place == river.wetland { books.delivered.value() == kept }
+}
+
+// Each place, inflow, user and stretch has just one entry, which is at its own position.
 pub spec fn lists_each_once(books: Accounts, river: River) -> Bool {
-  books.inflows.size == river.inflows.size
+  books.junctions.size == river.places.size
+    and books.outflows.size == river.places.size
+    and books.inflows.size == river.inflows.size
     and books.uses.size == river.users.size
     and books.passages.size == river.stretches.size
     and every index, use in books.uses { use.user == index }
@@ -65,5 +163,11 @@ pub spec fn are_kept(books: Accounts, river: River, release: Ratio) -> Bool {
     }
     and every index, stretch in river.stretches {
       is_true_passage(books.passages[index], stretch, books.drops_per_unit)
+        and takes_its_share(books.passages[index], stretch, books.junctions)
+    }
+    and every place, junction in books.junctions {
+      supplied = supplied_to(river, books.released, books.inflows, place)
+      is_true_junction(junction, river, supplied, books.uses, books.passages, place)
+        and is_true_way_out(books, river, place)
     }
 }
