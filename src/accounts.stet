@@ -61,7 +61,8 @@ fn count_drops_per_unit(river: River, release: Amount, allowances: [Amount]) -> 
   claim result.value() > 0
 
   spills = river.stretches.filter_map(stretch => stretch.spill)
-  var amounts = [release] + allowances
+  var amounts: List<Ratio> = [release]
+  amounts.extend(allowances.map(allowance => allowance))
   amounts.extend(river.inflows.map(inflow => inflow.amount))
   amounts.extend(river.users.map(user => user.entitlement))
   amounts.extend(spills.map(spill => spill.threshold))
@@ -70,23 +71,18 @@ fn count_drops_per_unit(river: River, release: Amount, allowances: [Amount]) -> 
   shares.extend(river.stretches.flat_map(stretch => [stretch.share, stretch.loss]))
   shares.extend(spills.map(spill => spill.share))
 
-  var count = Nat.from_u64(1)
-  for amount in amounts {
-    missing = ratio.fraction((copy count).to_integer(), amount.denominator).denominator.magnitude
-    count = count.mul(missing)
-  }
-
+  var count = ratio.common_denominator(amounts)
   for share in shares { count = count.mul(share.denominator.magnitude) }
   count
 }
 
-fn scale(drops: Nat, factor: Amount) -> Nat {
+pub fn scale(drops: Nat, factor: Amount) -> Nat {
   claim measures(result, factor, drops)
 
   ratio.divide_exactly(factor.numerator.mul(drops.to_integer()), factor.denominator).magnitude
 }
 
-fn without(drops: Nat, part: Nat) -> Nat {
+pub fn without(drops: Nat, part: Nat) -> Nat {
   claim result.value() == drops.value() - part.value()
 
   drops.checked_sub(part) else panic("a part is never more than the whole")

@@ -1,6 +1,6 @@
 // Exact fractions of any size. A release is found by dividing by what each stretch lets through, so
 // no fixed number of decimal places could hold it.
-import big { Integer }
+import big { Integer, Nat }
 
 // A fraction is kept in its lowest terms, so `==` compares values.
 pub type Ratio { pub readonly numerator: Integer, pub readonly denominator: Integer }
@@ -75,6 +75,19 @@ pub fn least(values: [Ratio]) -> Ratio? {
   lowest
 }
 
+// Returns the least number that makes all of these whole, if they're multiplied by it.
+pub fn common_denominator(values: [Ratio]) -> Nat {
+  claim result.value() > 0
+
+  var common = Nat.from_u64(1)
+  for value in values {
+    missing = fraction((copy common).to_integer(), value.denominator).denominator.magnitude
+    common = common.mul(missing)
+  }
+
+  common
+}
+
 pub fn Ratio.negated(self) -> Ratio {
   claim result.top() == -@top() and result.bottom() == @bottom()
 
@@ -114,7 +127,7 @@ pub fn parse_decimal(text: Str) -> Ratio? {
   (before, after) = text.cut('.')
   if before.is_empty() or after == "" { return none }
   places = after else ""
-  digits = try big.Nat.parse_decimal("{before}{places}", max_digits: text.size)
+  digits = try Nat.parse_decimal("{before}{places}", max_digits: text.size)
   fraction(digits.to_integer(), power_of_ten(places.size))
 }
 

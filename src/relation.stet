@@ -6,16 +6,22 @@
 // downstream. To make those least in that order is to honor the ranks, and to spill only what must.
 import ./curve { Segment }
 import ./line
-import ./ratio
-import ./river { River }
+import ./ratio { Ratio }
+import ./river { Place, River }
 import ./simplex { Formula }
+
+// What a formula that can't be negative stands for.
+type Bound = some_take | water_left(Place) | spill_share(stretch: Size)
 
 type Program {
   takes: List<Formula>,
   spilling_stretches: List<Size>,  // the stretch for each unknown after the users'
   never_negative: List<Formula>,
+  bounds: List<Bound>,  // for each of those
   arrival: Formula,
 }
+
+fn Program.unknown_count(self) -> Size { @takes.size + @spilling_stretches.size }
 
 fn state_program(river: River) -> Program {
   takes = List.filled_by(river.users.size, index => {
@@ -23,6 +29,7 @@ fn state_program(river: River) -> Program {
   })
 
   var never_negative = copy takes, spilling_stretches = List<Size>()
+  var bounds = List.filled(takes.size, Bound.some_take)
 
   var flows = List.filled(river.places.size, simplex.constant(ratio.zero()))
   flows[river.dam] = simplex.known(line.release())
@@ -33,7 +40,11 @@ fn state_program(river: River) -> Program {
   for place in river.flow_order {
     users = river.users_at(place)
     for user in users { flows[place].add_times(takes[user], ratio.whole(-1)) }
-    if not users.is_empty() { never_negative.push(flows[place]) }
+    if not users.is_empty() {
+      never_negative.push(flows[place])
+      bounds.push(:water_left(place))
+    }
+
     for user in users {
       flows[river.users[user].returns_to].add_times(takes[user], river.users[user].returned)
     }
@@ -46,6 +57,7 @@ fn state_program(river: River) -> Program {
         spilling_stretches.push(index)
         excess = flow.minus(simplex.constant(spill.threshold))
         never_negative.push(spilled.minus(excess.times(spill.share)))
+        bounds.push(:spill_share(index))
         flow = flow.minus(spilled)
       }
 
@@ -53,14 +65,14 @@ fn state_program(river: River) -> Program {
     }
   }
 
-  Program { takes, spilling_stretches, never_negative, arrival: flows[river.wetland] }
+  Program { takes, spilling_stretches, never_negative, bounds, arrival: flows[river.wetland] }
 }
 
 // Covers every release from zero up, whatever the dam's outlet allows.
 pub fn trace_curve(river: River) -> List<Segment> {
   program = state_program(river)
   user_count = program.takes.size
-  pieces = simplex.solve(user_count + program.spilling_stretches.size, program.never_negative)
+  pieces = simplex.solve(program.unknown_count(), program.never_negative)
 
   List.filled_by(pieces.size, index => {
     unknowns = pieces[index].unknowns
@@ -77,4 +89,35 @@ pub fn trace_curve(river: River) -> List<Segment> {
       spilling,
     }
   })
+}
+
+// The program, solved afresh for one release, to say what keeps each user short.
+pub type Shortages { bounds: List<Bound>, tableau: simplex.Tableau }
+
+pub fn Shortages.new(river: River, release: Ratio) -> Shortages {
+  program = state_program(river)
+  tableau = simplex.solve_at(program.unknown_count(), program.never_negative, release)
+  Shortages { bounds: program.bounds, tableau }
+}
+
+// What one more drop would be worth to a user and their seniors.
+pub data Scarcity {
+  premiums: Map<Place, Ratio>,  // how much more above a place's users than below them
+  tolls: Map<Size, Ratio>,      // how much less above a stretch's spill than below it
+}
+
+pub fn Shortages.scarcity_for(self, river: River, user: Size) -> Scarcity {
+  var scarcity = Scarcity { premiums: Map(), tolls: Map() }
+  for (formula, weight) in @tableau.multipliers(user) {
+    match @bounds[formula] {
+      :some_take => {}
+      :water_left(place) => scarcity.premiums[place] = weight
+      :spill_share(stretch) => {
+        spill = river.stretches[stretch].spill else panic("this stretch spills")
+        scarcity.tolls[stretch] = weight.times(spill.share)
+      }
+    }
+  }
+
+  scarcity
 }

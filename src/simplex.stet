@@ -51,25 +51,59 @@ pub data Piece { start: Ratio, unknowns: List<Line> }
 // The first rows are the unknowns, and the rest are the formulas. Each is written in terms of the
 // rows that are now held at zero, so its fixed part is its value. The first weight in each column
 // is positive, which says that no held row could be let go without making the answer worse.
-type Tableau { unknown_count: Size, rows: List<Formula> }
+pub type Tableau {
+  unknown_count: Size,
+  rows: List<Formula>,
+  held: List<Size>,  // the row that each column stands for
+}
+
+fn Tableau.new(unknown_count: Size, formulas: [Formula]) -> Tableau {
+  var rows = List.filled_by(unknown_count, i => unknown(i))
+  rows.extend(formulas)
+  Tableau { unknown_count, rows, held: List.filled_by(unknown_count, i => i) }
+}
+
+// Each pivot makes the answer strictly worse just after the release, so this can't go in circles.
+fn Tableau.settle(edit self, release: Ratio) {
+  while @rows.find_where(row => is_negative_just_after(row.fixed, release)) is some(row) {
+    @pivot(row, @cheapest_column(row))
+  }
+}
 
 // Some choice of the unknowns has to satisfy the formulas at every release.
 pub fn solve(unknown_count: Size, formulas: [Formula]) -> List<Piece> {
-  var tableau = Tableau { unknown_count, rows: List.filled_by(unknown_count, i => unknown(i)) }
-  tableau.rows.extend(formulas)
-
-  var pieces = List<Piece>(), start = ratio.zero()
+  var tableau = Tableau(unknown_count, formulas), pieces = List<Piece>(), start = ratio.zero()
   loop {
-    // Each pivot makes the answer strictly worse just after `start`, so this can't go in circles.
-    while tableau.rows.find_where(row => is_negative_just_after(row.fixed, start)) is some(row) {
-      tableau.pivot(row, tableau.cheapest_column(row))
-    }
-
+    tableau.settle(start)
     unknowns = tableau.rows[..unknown_count].map(row => row.fixed)
     is_unchanged = pieces.last() is some(last) and last.unknowns == unknowns
     if not is_unchanged { pieces.push(Piece { start, unknowns }) }
     start = tableau.next_bend() else return pieces
   }
+}
+
+pub fn solve_at(unknown_count: Size, formulas: [Formula], release: Ratio) -> Tableau {
+  var tableau = Tableau(unknown_count, formulas)
+  tableau.settle(release)
+  tableau
+}
+
+// Shows why an unknown can't be smaller unless an earlier one is larger. Its row, plus enough of
+// the earlier ones, is a sum of held rows with no negative weight. This returns the formulas among
+// those, by their positions, each with its weight.
+pub fn Tableau.multipliers(self, index: Size) -> List<(Size, Ratio)> {
+  var sum = copy @rows[index]
+  for earlier in reverse @rows[..index] {
+    for column, weight in earlier.weights {
+      if weight.is_positive() and sum.weights.get(column) is some(had) and had.is_negative() {
+        sum.add_times(earlier, had.negated().over(weight))
+      }
+    }
+  }
+
+  sum.weights.filter_map(
+    (column, weight) => (try Size.of(@held[column] - @unknown_count), copy weight)
+  )
 }
 
 fn is_negative_just_after(value: Line, release: Ratio) -> Bool {
@@ -108,4 +142,6 @@ fn Tableau.pivot(edit self, row: Size, column: Size) {
   for edit each_row in @rows {
     if each_row.weights.has(column) { each_row.add_times(change, each_row.weight(column)) }
   }
+
+  @held[column] = row
 }

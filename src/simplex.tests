@@ -22,6 +22,15 @@ test "a shortage falls on the last unknown first" {
     == ["from 0: 6 + -3r, 4 + 0r", "from 2: 0 + 0r, 10 + -3r", "from 10/3: 0 + 0r, 0 + 0r"]
 }
 
+test "the multipliers name the formulas that hold an unknown up" {
+  // u0 + 2 u1 >= 10 - r, and u1 <= 4. At 0, u0 is 2 plus the first formula and twice the second.
+  formulas = [formula(-10, 1, [1, 2]), formula(4, 0, [0, -1])]
+  expect "{solve_at(2, formulas, ratio.zero()).multipliers(0).sorted_by(each => each.0)}"
+    == "[(0, 1), (1, 2)]"
+  expect "{solve_at(2, formulas, ratio.whole(6)).multipliers(1)}" == "[(0, 1/2)]"
+  expect solve_at(2, formulas, ratio.whole(20)).multipliers(1).is_empty()
+}
+
 test "formulas that bind at the same release make one bend" {
   same = [formula(5, -1, [1]), formula(10, -2, [2]), formula(5, -1, [2])]
   expect shown(solve(1, same)) == ["from 0: 0 + 0r", "from 5: -5 + 1r"]
