@@ -3,6 +3,7 @@ import graph
 import ./accounts { Accounts }
 import ./curve { Segment }
 import ./laws
+import ./ranks
 import ./ratio { Ratio }
 import ./relation
 import ./river { Amount, Place, River }
@@ -37,6 +38,7 @@ fn accounts_at(river: River, segments: [Segment], release: Ratio) -> Accounts {
     panic("the curve and the accounts disagree")
   }
 
+  if not ranks.verify(found, river, release) { panic("the takes don't honor the ranks") }
   found
 }
 

@@ -65,13 +65,14 @@ pub fn Market.prices_for(self, river: River, user: Size) -> Prices {
       stretch = river.stretches[index]
       at_foot = places[stretch.to].arriving
       in_channel = without(at_foot, scale(at_foot, stretch.loss))
-      entering = without(in_channel, scale(unit, scarcity.tolls.get(index) else ratio.zero()))
+      toll = scarcity.tolls.get(index).map(each => scale(unit, each)) else Nat.zero()
+      entering = without(in_channel, toll)
       branch = scale(entering, stretch.share)
       leaving = leaving.add(branch)
       stretches[index] = StretchPrices { in_channel, entering, branch }
     }
 
-    premium = scale(unit, scarcity.premiums.get(place) else ratio.zero())
+    premium = scarcity.premiums.get(place).map(each => scale(unit, each)) else Nat.zero()
     places[place] = PlacePrices { arriving: leaving.add(premium), leaving }
   }
 
