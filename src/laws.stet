@@ -1,5 +1,6 @@
-// What it means for accounts to be true to a river, in README.md's words. Nothing here runs.
-// `accounts.follow` is proved to keep these laws.
+// What it means for accounts to be true to a river, and to honor its ranks, in README.md's words.
+// Nothing here runs. `accounts.follow` is proved to keep the laws, and `ranks.verify` to accept
+// only accounts that honor the ranks.
 import big { Nat }
 import ./accounts { Accounts, Junction, Passage, Use }
 import ./ratio { Ratio }
@@ -170,4 +171,32 @@ pub spec fn are_kept(books: Accounts, river: River, release: Ratio) -> Bool {
       is_true_junction(junction, river, supplied, books.uses, books.passages, place)
         and is_true_way_out(books, river, place)
     }
+}
+
+pub spec fn taken_by(books: Accounts, user: Int) -> Int {
+  books.uses.get(user)?.taken.value() else 0
+}
+
+// The two accounts may have drops of different sizes.
+pub spec fn gives_more(one: Accounts, other: Accounts, user: Int) -> Bool {
+  taken_by(one, user) * other.drops_per_unit.value()
+    > taken_by(other, user) * one.drops_per_unit.value()
+}
+
+// However else the release is shared, this user gets no more unless someone more senior gets less.
+pub spec fn gains_only_from_seniors(
+  books: Accounts,
+  river: River,
+  release: Ratio,
+  user: Int,
+) -> Bool {
+  every other: Accounts {
+    if are_kept(other, river, release) and gives_more(other, books, user) {
+      any senior in 0..user { gives_more(books, other, senior) }
+    }
+  }
+}
+
+pub spec fn honors_ranks(books: Accounts, river: River, release: Ratio) -> Bool {
+  every user in 0..river.users.size { gains_only_from_seniors(books, river, release, user) }
 }

@@ -28,7 +28,7 @@ pub data Plan {
 
 // The accounts are worked out apart from the curve, so each run checks one against the other.
 fn accounts_at(river: River, segments: [Segment], release: Ratio) -> Accounts {
-  claim laws.are_kept(result, river, release)
+  claim laws.are_kept(result, river, release) and laws.honors_ranks(result, river, release)
 
   segment = curve.segment_at(segments, release)
   takes: List<Amount> = segment.takes.map(each => each.at(release))
@@ -88,6 +88,7 @@ pub fn can_release(river: River, release: Ratio) -> Bool {
 
 pub fn make(river: River) -> Plan {
   claim laws.are_kept(result.accounts, river, result.release)
+  claim laws.honors_ranks(result.accounts, river, result.release)
 
   // The dam is never said to reach the target by a release that it can't make.
   claim if result.verdict is :reached { is_within_outlet(river, result.release) }

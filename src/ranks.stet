@@ -3,14 +3,19 @@
 // For each user who is short, `prices` proposes a price for the water everywhere. If those fit the
 // accounts, no way of sharing can raise the total cost of all the takes. If the takes can't be
 // traded to make room either, then this user can only gain at a senior's expense.
+part proofs/ranks
+
 import big { Nat }
 import ./accounts { Accounts, Passage, Use }
+import ./laws
 import ./prices { Market, Prices, StretchPrices }
 import ./ratio { Ratio }
 import ./river { Place, River, Spill, User }
 
 // Returns -1, 0 or 1, as the part is less than, just or more than that share of the whole.
 fn compare_part(part: Nat, share: Ratio, whole: Nat) -> Int {
+  claim result.sign() == laws.excess(part, share, whole).sign()
+
   share.denominator.mul((copy part).to_integer())
     .compare(share.numerator.mul((copy whole).to_integer()))
 }
@@ -22,9 +27,15 @@ fn is_served_in_full(use: Use, user: User, drops_per_unit: Nat) -> Bool {
 // Water that leaves is worth what the branches make of it. It's worth more before the users draw
 // only if they leave none.
 fn fits_place(given: Prices, river: River, books: Accounts, place: Place) -> Bool {
+  claim if result { is_priced_place(given, river, books, place) }
+
   var branches = Nat.zero()
-  for index, stretch in river.stretches {
-    if stretch.from == place { branches = branches.add(given.stretches[index].branch) }
+  for at, passage in books.passages {
+    invariant branches.value() == branches_from(given, river, books.passages[..at], place)
+
+    if river.stretches[passage.stretch].from == place {
+      branches = branches.add(given.stretches[passage.stretch].branch)
+    }
   }
 
   here = given.places[place]
@@ -36,20 +47,29 @@ fn fits_place(given: Prices, river: River, books: Accounts, place: Place) -> Boo
 // A spill takes none of a drop's worth below its threshold and its whole share above. Just at the
 // threshold, it may take anything between.
 fn fits_spill(toll: Nat, in_channel: Nat, spill: Spill, entered: Nat, drops_per_unit: Nat) -> Bool {
+  claim result == is_priced_spill(
+    toll.value(),
+    in_channel.value(),
+    spill,
+    laws.excess(entered, spill.threshold, drops_per_unit),
+  )
+
   level = compare_part(entered, spill.threshold, drops_per_unit)
   versus_share = compare_part(toll, spill.share, in_channel)
   if level < 0 { toll.is_zero() } else if level > 0 { versus_share == 0 } else { versus_share <= 0 }
 }
 
 fn fits_stretch(given: Prices, river: River, books: Accounts, index: Size) -> Bool {
+  claim if result { is_priced_stretch(given, river, books, index) }
+
   stretch = river.stretches[index]
   here = given.stretches[index]
+  passage = books.passages[index]
   at_foot = given.places[stretch.to].arriving
   lost = at_foot.checked_sub(here.in_channel) else return false
   toll = here.in_channel.checked_sub(here.entering) else return false
   is_fair_toll = match stretch.spill {
-    some(spill) =>
-      fits_spill(toll, here.in_channel, spill, books.passages[index].entered, books.drops_per_unit)
+    some(spill) => fits_spill(toll, here.in_channel, spill, passage.entered, books.drops_per_unit)
     none => toll.is_zero()
   }
 
@@ -62,6 +82,8 @@ fn fits_stretch(given: Prices, river: River, books: Accounts, index: Size) -> Bo
 // something, and nobody may be able to pay for it: not a junior by giving up a take that costs
 // something, and not anyone by adding to a take that's worth more returned than it costs.
 fn fits_user(given: Prices, river: River, books: Accounts, short: Size, index: Size) -> Bool {
+  claim if result { is_priced_user(given, river, books, short, index) }
+
   user = river.users[index]
   use = books.uses[index]
   returned = given.returns[index]
@@ -76,22 +98,32 @@ fn fits_user(given: Prices, river: River, books: Accounts, short: Size, index: S
 }
 
 fn explains_shortage(given: Prices, river: River, books: Accounts, short: Size) -> Bool {
-  given.places.size == river.places.size
-    and given.stretches.size == river.stretches.size
-    and given.returns.size == river.users.size
-    and every place in 0..river.places.size { fits_place(given, river, books, place) }
+  claim if result { is_priced(given, river, books, short) }
+
+  every place in 0..river.places.size { fits_place(given, river, books, place) }
     and every index in 0..river.stretches.size { fits_stretch(given, river, books, index) }
     and every index in 0..river.users.size { fits_user(given, river, books, short, index) }
 }
 
 pub fn verify(books: Accounts, river: River, release: Ratio) -> Bool {
-  short_uses = books.uses.filter(
-    use => not is_served_in_full(use, river.users[use.user], books.drops_per_unit)
-  )
-  if short_uses.is_empty() { return true }
+  proved require laws.are_kept(books, river, release)
+  claim if result { laws.honors_ranks(books, river, release) }
 
-  market = Market(river, release)
-  short_uses.all(
-    use => explains_shortage(market.prices_for(river, use.user), river, books, use.user)
-  )
+  // Solving the program again takes time, and there's no need unless someone is short.
+  var market: Market? = none
+  for index, user in river.users {
+    invariant every done in 0..index { laws.gains_only_from_seniors(books, river, release, done) }
+
+    if is_served_in_full(books.uses[index], user, books.drops_per_unit) {
+      proof full_user_cannot_gain(books, river, release, index)
+      continue
+    }
+
+    if market is none { market = Market(river, release) }
+    given = market?.prices_for(river, index) else panic("the market was just made")
+    if not explains_shortage(given, river, books, index) { return false }
+    proof short_user_cannot_gain(given, books, river, release, index)
+  }
+
+  true
 }
