@@ -1,17 +1,12 @@
 // Answers the manager's question: what to release, or else what stands in the way.
-import graph
 import ./accounts { Accounts }
 import ./curve { Segment }
 import ./laws
+import ./limits { Limit }
 import ./ranks
 import ./ratio { Ratio }
 import ./relation
-import ./river { Amount, Place, River }
-
-// Why a stretch passes on no more water, however much more comes to its top.
-pub type Blockage = carries_nothing | loses_everything | full(Amount)
-
-pub data Limit { stretch: Size, blockage: Blockage }
+import ./river { Amount, River }
 
 pub type Verdict =
   | reached
@@ -42,38 +37,23 @@ fn accounts_at(river: River, segments: [Segment], release: Ratio) -> Accounts {
   found
 }
 
-fn blockage(river: River, flood: Accounts, passage: accounts.Passage) -> Blockage? {
-  stretch = river.stretches[passage.stretch]
-  if stretch.share.is_zero() { return :carries_nothing }
-  if stretch.loss == ratio.one() { return :loses_everything }
+// The river is flooded by any release from its curve's last bend on.
+fn find_limits(river: River, whole_curve: [Segment]) -> List<Limit> {
+  claim are_limits(result, river)
 
-  spill = try stretch.spill
-  is_full =
-    spill.share == ratio.one() and not flood.in_units(passage.entered).is_below(spill.threshold)
-  if is_full { :full(spill.threshold) } else { none }
+  release = whole_curve[whole_curve.size - 1].start
+  limits.find(river, accounts_at(river, whole_curve, release), release)
 }
 
-// Floods the river, and walks up from the wetland to the first blockage on each way to the dam. One
-// that's further up isn't the limit, since whatever more got past it would be stopped below.
-fn find_limits(river: River, whole_curve: [Segment]) -> List<Limit> {
-  flood = accounts_at(river, whole_curve, whole_curve[whole_curve.size - 1].start)
-  var blocked = List<Limit>(), open_sources = List.filled(river.places.size, List<Place>())
-  for passage in flood.passages_downstream(river) {
-    stretch = river.stretches[passage.stretch]
-    match blockage(river, flood, passage) {
-      some(found) => blocked.push(Limit { stretch: passage.stretch, blockage: found })
-      none => open_sources[stretch.to].push(stretch.from)
+// Some release, shared by rank, gets as much through these stretches as any can.
+pub spec fn are_limits(named: [Limit], river: River) -> Bool {
+  any flood: Accounts {
+    any release: Ratio {
+      laws.are_kept(flood, river, release)
+        and laws.honors_ranks(flood, river, release)
+        and limits.are_true(named, river, flood)
     }
   }
-
-  open_to_wetland = graph.reachable([river.wetland], place => open_sources[place])
-  below_dam = river.below_dam()
-  blocked.filter(limit => {
-    stretch = river.stretches[limit.stretch]
-    below_dam.has(stretch.from)
-      and open_to_wetland.has(stretch.to)
-      and not open_to_wetland.has(stretch.from)
-  })
 }
 
 pub spec fn is_within_outlet(river: River, release: Ratio) -> Bool {
@@ -92,6 +72,21 @@ pub fn make(river: River) -> Plan {
 
   // The dam is never said to reach the target by a release that it can't make.
   claim if result.verdict is :reached { is_within_outlet(river, result.release) }
+
+  // If the outlet is named, it can't make the release that would be enough.
+  claim if result.verdict is :outlet_too_small(needed) {
+    not is_within_outlet(river, needed)
+      and any segment in relation.trace_curve(river) { segment.delivers(river.target, needed) }
+  }
+
+  claim if result.verdict is :river_too_small(named) { are_limits(named, river) }
+
+  // The river is only blamed if no outlet would be large enough.
+  claim if result.verdict is :river_too_small(_) {
+    every segment in relation.trace_curve(river) {
+      every other: Ratio { not segment.delivers(river.target, other) }
+    }
+  }
 
   // By the curve, that release is enough. If any that the dam can make is, it's the smallest.
   claim if result.verdict is :reached {

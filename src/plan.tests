@@ -1,5 +1,6 @@
 import ./description
 import ./model
+import ./river { Inflow }
 import ./samples
 
 fn answer(text: Str) -> Text {
@@ -8,8 +9,8 @@ fn answer(text: Str) -> Text {
   verdict = match found.verdict {
     :reached => "reached"
     :outlet_too_small(needed) => "needs {needed}"
-    :river_too_small(limits) =>
-      limits.map(limit => "{described.stretches[limit.stretch].name} {limit.blockage}").join(", ")
+    :river_too_small(named) =>
+      named.map(limit => "{described.stretches[limit.stretch].name} {limit.blockage}").join(", ")
   }
 
   "{verdict}: {found.release} gives {found.accounts.in_units(found.accounts.delivered)}"
@@ -88,8 +89,8 @@ test "the limits cut the wetland off from the dam, and a flood gets no more thro
   seed: u32,
 ) {
   sample = River { ..samples.random_river(seed), target: ratio.whole(1000) }
-  :river_too_small(limits) = make(sample).verdict else return
-  names = limits.map(limit => sample.stretches[limit.stretch].name)
+  :river_too_small(named) = make(sample).verdict else return
+  names = named.map(limit => sample.stretches[limit.stretch].name)
   cut = River {
     ..sample,
     stretches: sample.stretches.filter(stretch => not names.has(stretch.name)),
@@ -100,9 +101,37 @@ test "the limits cut the wetland off from the dam, and a flood gets no more thro
   segments = relation.trace_curve(sample)
   passed = [1_000_000_000, 2_000_000_000].map(release => {
     flood = accounts_at(sample, segments, ratio.whole(release))
-    named = flood.passages.filter(passage => limits.any(limit => limit.stretch == passage.stretch))
-    named.map(passage => flood.in_units(passage.passed))
+    through = flood.passages.filter(passage => named.any(limit => limit.stretch == passage.stretch))
+    through.map(passage => flood.in_units(passage.passed))
   })
 
   expect passed[0] == passed[1]
+}
+
+test "more water would reach the wetland if it got past a named stretch" (seed: u32) {
+  sample = River { ..samples.random_river(seed), target: ratio.whole(1000) }
+  :river_too_small(named) = make(sample).verdict else return
+  release = ratio.whole(1_000_000_000)
+  flood = accounts_at(sample, relation.trace_curve(sample), release)
+  takes: List<Amount> = flood.uses.map(use => flood.in_units(use.taken))
+  for limit in named {
+    stretch = sample.stretches[limit.stretch]
+    expect sample.below_dam().has(stretch.from)
+
+    bypass = Inflow { name: "bypass", at: stretch.to, amount: ratio.one() }
+    eased = accounts.follow(River { ..sample, inflows: sample.inflows + [bypass] }, release, takes)
+    expect flood.in_units(flood.delivered).is_below(eased.in_units(eased.delivered))
+  }
+}
+
+test "a choke isn't named if it never fills, or if there's a way around it" {
+  expect answer("""
+    dam D
+    wetland W: needs 100
+    stretch gorge: from D, to A, spills 100% above 40
+    stretch narrow: from A, to B, carries 50%, spills 100% above 5
+    stretch wide: from A, to B
+    stretch mouth: from B, to W, spills 100% above 26
+    """)
+    == "gorge full(40): 40 gives 25"
 }

@@ -25,6 +25,14 @@ pub proof fn same_fraction(value: Ratio, a: Int, b: Int, c: Int, d: Int) {
   claim a * d == c * b
 }
 
+// If a / b is c / d, and that's at most e / f, then a / b is at most e / f.
+pub proof fn cross_multiply(a: Int, b: Int, c: Int, d: Int, e: Int, f: Int) {
+  require b >= 0, d > 0, a * d == c * b, c * f <= e * d
+  claim a * f <= e * b
+
+  prove (e * b - a * f) * d == (e * d - c * f) * b
+}
+
 pub fn whole(number: Int) -> Ratio {
   claim result.top() == number and result.bottom() == 1
 

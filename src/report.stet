@@ -2,7 +2,8 @@
 import big { Nat }
 import unicode
 import ./curve { Segment }
-import ./plan { Limit, Plan }
+import ./limits { Limit }
+import ./plan { Plan }
 import ./ratio { Ratio }
 import ./river { River }
 
@@ -77,7 +78,7 @@ fn Report.headline(self) -> Text {
   dam = @river.places[@river.dam]
   wetland = @river.places[@river.wetland]
   target = @as_given(@river.target)
-  limits = match @plan.verdict {
+  causes = match @plan.verdict {
     :reached if @plan.release.is_zero() =>
       return "No release is needed: {wetland} gets its {target} without one.\n"
     :reached =>
@@ -91,7 +92,7 @@ fn Report.headline(self) -> Text {
   }
 
   best = @plan.accounts.in_units(@plan.accounts.delivered)
-  "The target of {target} at {wetland} can't be reached.\n{limits}"
+  "The target of {target} at {wetland} can't be reached.\n{causes}"
     + "The most that can arrive is {@flow(best, :floor)}, from a release of {@release_to_set(best)}.\n"
 }
 

@@ -86,7 +86,22 @@ pub fn River.stretches_from(self, place: Place) -> List<Size> {
   positions_where(@stretches, stretch => stretch.from == place)
 }
 
+// Returns the start, and every place that links lead to from there.
+pub fn reachable(start: Place, links: [(Place, Place)]) -> Set<Place> {
+  claim result.has(start)
+  claim every link in links {
+    if result.has(link.0) { result.has(link.1) }
+  }
+
+  graph.reachable([start], place => links.filter(link => link.0 == place).map(link => link.1))
+}
+
 // Returns the dam, and every place that stretches lead to from there.
 pub fn River.below_dam(self) -> Set<Place> {
-  graph.reachable([@dam], place => @stretches_from(place).map(index => @stretches[index].to))
+  claim result.has(@dam)
+  claim every stretch in @stretches {
+    if result.has(stretch.from) { result.has(stretch.to) }
+  }
+
+  reachable(@dam, @stretches.map(stretch => (stretch.from, stretch.to)))
 }

@@ -401,7 +401,7 @@ proof fn least_waste_at_spill(
   least = -toll * spill.threshold.top()
   prove waste(here, own) * bottom == least * unit.value()
   prove waste(here, other) * bottom >= least * other_unit.value()
-  cross_multiply(
+  ratio.cross_multiply(
     waste(here, own),
     unit.value(),
     least,
@@ -409,14 +409,6 @@ proof fn least_waste_at_spill(
     waste(here, other),
     other_unit.value(),
   )
-}
-
-// If a / b is c / d, and that's at most e / f, then a / b is at most e / f.
-proof fn cross_multiply(a: Int, b: Int, c: Int, d: Int, e: Int, f: Int) {
-  require b >= 0, d > 0, a * d == c * b, c * f <= e * d
-  claim a * f <= e * b
-
-  prove (e * b - a * f) * d == (e * d - c * f) * b
 }
 
 proof fn least_waste(
@@ -510,7 +502,7 @@ proof fn entitlement_is_a_ceiling(
 
   most = river.users[index].entitlement
   prove laws.is_true_use(other.uses[index], river.users[index], other.drops_per_unit)
-  cross_multiply(
+  ratio.cross_multiply(
     -laws.taken_by(books, index),
     books.drops_per_unit.value(),
     -most.top(),
