@@ -173,6 +173,10 @@ pub spec fn are_kept(books: Accounts, river: River, release: Ratio) -> Bool {
     }
 }
 
+pub spec fn delivers(books: Accounts, goal: Ratio) -> Bool {
+  excess(books.delivered, goal, books.drops_per_unit) >= 0
+}
+
 pub spec fn taken_by(books: Accounts, user: Int) -> Int {
   books.uses.get(user)?.taken.value() else 0
 }
@@ -199,4 +203,13 @@ pub spec fn gains_only_from_seniors(
 
 pub spec fn honors_ranks(books: Accounts, river: River, release: Ratio) -> Bool {
   every user in 0..river.users.size { gains_only_from_seniors(books, river, release, user) }
+}
+
+// Whether this release, shared by rank, gets that much to the wetland.
+pub spec fn is_enough(river: River, release: Ratio, goal: Ratio) -> Bool {
+  any books: Accounts {
+    are_kept(books, river, release)
+      and honors_ranks(books, river, release)
+      and delivers(books, goal)
+  }
 }

@@ -10,13 +10,16 @@ import ./river { Amount, River }
 
 pub type Verdict =
   | reached
-  | outlet_too_small(needed: Ratio)  // The river could carry it, but the dam can't release it.
+  // The river could carry it, but the dam can't release it. The setting is as in a Plan.
+  | outlet_too_small(needed: Ratio, setting: Ratio)
   | river_too_small(List<Limit>)
 
 // If the target can't be reached, the release is the smallest that comes as close as any can.
 pub data Plan {
   verdict: Verdict,
+  goal: Ratio,  // the target, or else the most that can arrive
   release: Ratio,
+  setting: Ratio,  // the release, rounded up if that's safe
   accounts: Accounts,
   segments: List<Segment>,  // up to the most that the dam can release
 }
@@ -35,6 +38,33 @@ fn accounts_at(river: River, segments: [Segment], release: Ratio) -> Accounts {
 
   if not ranks.verify(found, river, release) { panic("the takes don't honor the ranks") }
   found
+}
+
+fn meets_goal(books: Accounts, goal: Ratio) -> Bool {
+  claim result == laws.delivers(books, goal)
+
+  not books.in_units(books.delivered).is_below(goal)
+}
+
+fn accounts_that_meet(river: River, segments: [Segment], release: Ratio, goal: Ratio) -> Accounts {
+  claim laws.are_kept(result, river, release) and laws.honors_ranks(result, river, release)
+  claim laws.delivers(result, goal)
+
+  found = accounts_at(river, segments, release)
+  if not meets_goal(found, goal) { panic("the curve says that this release is enough") }
+  found
+}
+
+// Rounds a release up, unless that would pass the outlet's limit or a peak in the curve.
+fn setting_for(river: River, whole_curve: [Segment], release: Ratio, goal: Ratio) -> Ratio {
+  proved require laws.is_enough(river, release, goal)
+  claim laws.is_enough(river, result, goal) and result.is_just_above(release)
+  claim if is_within_outlet(river, release) { is_within_outlet(river, result) }
+
+  rounded = release.rounded_up()
+  if rounded == release { return release }
+  if can_release(river, release) and not can_release(river, rounded) { return release }
+  if meets_goal(accounts_at(river, whole_curve, rounded), goal) { rounded } else { release }
 }
 
 // The river is flooded by any release from its curve's last bend on.
@@ -60,7 +90,7 @@ pub spec fn is_within_outlet(river: River, release: Ratio) -> Bool {
   if river.max_release is some(most) { release.is_at_most(most) }
 }
 
-pub fn can_release(river: River, release: Ratio) -> Bool {
+fn can_release(river: River, release: Ratio) -> Bool {
   claim result == is_within_outlet(river, release)
 
   not (river.max_release is some(most) and most.is_below(release))
@@ -70,13 +100,19 @@ pub fn make(river: River) -> Plan {
   claim laws.are_kept(result.accounts, river, result.release)
   claim laws.honors_ranks(result.accounts, river, result.release)
 
-  // The dam is never said to reach the target by a release that it can't make.
-  claim if result.verdict is :reached { is_within_outlet(river, result.release) }
+  // The dam can make the release, both exactly and as it's rounded, and either way it's enough.
+  claim is_within_outlet(river, result.release) and laws.delivers(result.accounts, result.goal)
+  claim is_within_outlet(river, result.setting)
+    and laws.is_enough(river, result.setting, result.goal)
+  claim result.setting.is_just_above(result.release)
+  claim if result.verdict is :reached { result.goal == river.target }
 
   // If the outlet is named, it can't make the release that would be enough.
-  claim if result.verdict is :outlet_too_small(needed) {
+  claim if result.verdict is :outlet_too_small(needed, setting) {
     not is_within_outlet(river, needed)
-      and any segment in relation.trace_curve(river) { segment.delivers(river.target, needed) }
+      and laws.is_enough(river, needed, river.target)
+      and laws.is_enough(river, setting, river.target)
+      and setting.is_just_above(needed)
   }
 
   claim if result.verdict is :river_too_small(named) { are_limits(named, river) }
@@ -109,10 +145,14 @@ pub fn make(river: River) -> Plan {
 
   needed = curve.smallest_release(whole_curve, river.target)
   if needed is some(release) and can_release(river, release) {
+    books = accounts_that_meet(river, segments, release, river.target)
+    setting = setting_for(river, whole_curve, release, river.target)
     return Plan {
       verdict: :reached,
+      goal: river.target,
       release,
-      accounts: accounts_at(river, segments, release),
+      setting,
+      accounts: books,
       segments,
     }
   }
@@ -128,11 +168,18 @@ pub fn make(river: River) -> Plan {
   }
 
   verdict: Verdict = match needed {
-    some(release) => :outlet_too_small(release)
+    some(release) => {
+      _ = accounts_that_meet(river, whole_curve, release, river.target)
+      :outlet_too_small(release, setting_for(river, whole_curve, release, river.target))
+    }
     none => :river_too_small(find_limits(river, whole_curve))
   }
 
-  closest = curve.smallest_release(segments, curve.highest_arrival(segments))
-    else panic("some release gives the highest arrival")
-  Plan { verdict, release: closest, accounts: accounts_at(river, segments, closest), segments }
+  goal = curve.highest_arrival(segments)
+  closest =
+    curve.smallest_release(segments, goal) else panic("some release gives the highest arrival")
+  if not can_release(river, closest) { panic("the segments stop at the outlet's limit") }
+  books = accounts_that_meet(river, segments, closest, goal)
+  setting = setting_for(river, whole_curve, closest, goal)
+  Plan { verdict, goal, release: closest, setting, accounts: books, segments }
 }

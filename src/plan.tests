@@ -8,7 +8,7 @@ fn answer(text: Str) -> Text {
   found = make(described)
   verdict = match found.verdict {
     :reached => "reached"
-    :outlet_too_small(needed) => "needs {needed}"
+    :outlet_too_small(needed, _) => "needs {needed}"
     :river_too_small(named) =>
       named.map(limit => "{described.stretches[limit.stretch].name} {limit.blockage}").join(", ")
   }

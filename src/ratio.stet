@@ -149,6 +149,48 @@ pub fn Ratio.rounded(self, places: Size, rounding: Round) -> Ratio {
   fraction(@in_units(places, rounding), power_of_ten(places))
 }
 
+// Two, or as many as a small number needs so that it doesn't look like nothing.
+pub fn Ratio.decimal_places(self) -> Size {
+  claim result >= 2
+
+  var places = 2
+  while not @is_zero() and @rounded(places - 1, :down).is_zero() { places += 1 }
+  places
+}
+
+// Whether this is at least the other, and less than a hundredth more.
+pub spec fn Ratio.is_just_above(self, other: Ratio) -> Bool {
+  0 <= (@top() * other.bottom() - other.top() * @bottom()) * 100 < @bottom() * other.bottom()
+}
+
+pub fn Ratio.rounded_up(self) -> Ratio {
+  claim result.is_just_above(self)
+
+  places = @decimal_places()
+  found = @rounded(places, :ceiling)
+  spec units = @in_units(places, :ceiling).value()
+  spec per_one = power_of_ten(places).value()
+  proof power_of_sum(10, 2, places - 2)
+  proof ceiling_is_just_above(self, found, units, per_one)
+  found
+}
+
+proof fn ceiling_is_just_above(value: Ratio, rounded: Ratio, units: Int, per_one: Int) {
+  require per_one >= 100, rounded.equals(units, per_one)
+
+  spec error = units * value.bottom() - value.top() * per_one
+
+  require 0 <= error < value.bottom()
+
+  claim rounded.is_just_above(value)
+
+  gap = rounded.top() * value.bottom() - value.top() * rounded.bottom()
+  prove gap * per_one == error * rounded.bottom()
+  prove gap >= 0
+  prove gap * 100 <= gap * per_one
+  prove error * rounded.bottom() < value.bottom() * rounded.bottom()
+}
+
 // Writes the nearest number that has this many decimal places, such as 1234.50.
 pub fn Ratio.to_fixed(self, places: Size) -> Text {
   units = @in_units(places, :half_up)

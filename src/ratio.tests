@@ -29,4 +29,6 @@ test "rounding" {
   expect of(2469, 2).to_fixed(0) == "1235"
   expect of(1, 3).rounded(2, :ceiling) == of(34, 100)
   expect of(1, 4).rounded(2, :ceiling) == of(1, 4)
+  expect of(1, 3).rounded_up() == of(34, 100)
+  expect of(1, 3000).rounded_up() == of(34, 100_000)
 }

@@ -24,22 +24,15 @@ pub fn write(river: River, answer: Plan, precision: Precision) -> Text {
   sections.filter(section => not section.is_empty()).join("\n")
 }
 
-// Two decimal places, or as many as a small number needs so that it doesn't look like nothing.
-fn decimal_places(value: Ratio) -> Size {
-  var places = 2
-  while not value.is_zero() and value.rounded(places - 1, :down).is_zero() { places += 1 }
-  places
-}
-
 fn Report.figure(self, value: Ratio) -> Text {
   match @precision {
-    :rounded => value.to_fixed(decimal_places(value)).with_commas()
+    :rounded => value.to_fixed(value.decimal_places()).with_commas()
     :exact => "{value}"
   }
 }
 
-fn Report.flow(self, value: Ratio, rounding: Round) -> Text {
-  shown = if @precision is :exact { value } else { value.rounded(decimal_places(value), rounding) }
+fn Report.rounded_down(self, value: Ratio) -> Text {
+  shown = if @precision is :exact { value } else { value.rounded(value.decimal_places(), :floor) }
   "{@figure(shown)} {@river.unit}"
 }
 
@@ -52,14 +45,13 @@ fn Report.as_given(self, value: Ratio) -> Text {
 
 fn Report.drops(self, drops: Nat) -> Text { @figure(@plan.accounts.in_units(drops)) }
 
-// The release is rounded up, so that the figure as printed still does the job. Where even that
-// would pass the outlet's limit or a peak in the curve, it's given exactly.
-fn Report.release_to_set(self, goal: Ratio) -> Text {
-  setting = @plan.release.rounded(decimal_places(@plan.release), :ceiling)
-  is_safe = @precision is :rounded
-    and plan.can_release(@river, setting)
-    and curve.segment_at(@plan.segments, setting).arrival.is_enough_at(goal, setting)
-  if is_safe { @flow(@plan.release, :ceiling) } else { "{@plan.release} {@river.unit}" }
+// Writes a release for the manager to act on, which mustn't be rounded again. So its figure is only
+// used if it reads back as the very same number.
+fn Report.to_set(self, smallest: Ratio, setting: Ratio) -> Text {
+  value = if @precision is :exact { smallest } else { setting }
+  figure = @figure(value)
+  is_faithful = ratio.parse_decimal(figure.replace(",", "")) == value
+  if is_faithful { "{figure} {@river.unit}" } else { "{value} {@river.unit}" }
 }
 
 fn Report.limit(self, limit: Limit) -> Text {
@@ -78,22 +70,21 @@ fn Report.headline(self) -> Text {
   dam = @river.places[@river.dam]
   wetland = @river.places[@river.wetland]
   target = @as_given(@river.target)
+  release = @to_set(@plan.release, @plan.setting)
   causes = match @plan.verdict {
     :reached if @plan.release.is_zero() =>
       return "No release is needed: {wetland} gets its {target} without one.\n"
-    :reached =>
-      return "Release {@release_to_set(@river.target)} from {dam} to get {target} to {wetland}.\n"
+    :reached => return "Release {release} from {dam} to get {target} to {wetland}.\n"
     :river_too_small(found) => found.map(limit => @limit(limit)).join("")
-    :outlet_too_small(needed) => {
+    :outlet_too_small(needed, setting) => {
       most = @river.max_release else panic("only an outlet with a limit is too small")
       "Limiting stretch: the outlet of {dam} passes at most {@as_given(most)}, "
-        + "and it would take {@flow(needed, :ceiling)}.\n"
+        + "and it would take {@to_set(needed, setting)}.\n"
     }
   }
 
-  best = @plan.accounts.in_units(@plan.accounts.delivered)
   "The target of {target} at {wetland} can't be reached.\n{causes}"
-    + "The most that can arrive is {@flow(best, :floor)}, from a release of {@release_to_set(best)}.\n"
+    + "The most that can arrive is {@rounded_down(@plan.goal)}, from a release of {release}.\n"
 }
 
 fn section(title: Str, rows: [List<Text>], alignments: [unicode.Align]) -> Text {

@@ -1,4 +1,5 @@
 import ./description
+import ./model
 import ./samples
 
 fn headline(text: Str) -> Text {
@@ -22,19 +23,25 @@ test "a release isn't rounded past the outlet's limit" {
   ) == "Release 10/9 ML/day from D to get 1 ML/day to W."
 }
 
+// The arrival peaks at just the target, where the release is 13.332.
+const peaked = """
+  wetland W: needs 3.333
+  stretch a: from D, to Town, carries 50%
+  stretch b: from D, to Farm
+  stretch c: from Farm, to Town, carries 50%
+  stretch d: from Farm, to W
+  end Town
+  user town: at Town, rank 1, takes up to 9.999
+  user farm: at Farm, rank 2, takes up to 100
+  """
+
 test "a release isn't rounded past a peak" {
-  expect headline("""
-    dam D
-    wetland W: needs 3.333
-    stretch a: from D, to Town, carries 50%
-    stretch b: from D, to Farm
-    stretch c: from Farm, to Town, carries 50%
-    stretch d: from Farm, to W
-    end Town
-    user town: at Town, rank 1, takes up to 9.999
-    user farm: at Farm, rank 2, takes up to 100
-    """)
-    == "Release 3333/250 ML/day from D to get 3.333 ML/day to W."
+  expect headline("dam D\n{peaked}") == "Release 3333/250 ML/day from D to get 3.333 ML/day to W."
+}
+
+test "nor is the release that a larger outlet would have to make" {
+  expect headline("dam D: releases at most 5\n{peaked}").lines()[1]
+    == "Limiting stretch: the outlet of D passes at most 5 ML/day, and it would take 3333/250 ML/day."
 }
 
 test "a near miss doesn't look like a hit" {
@@ -105,10 +112,49 @@ test "all of the curve may be useful, or none of it" {
     """
 }
 
-fn printed_fraction(row: Str) -> Ratio {
-  (top, bottom) = (row.cut_last(' ').1 else "").cut('/')
-  number = ratio.parse_decimal(top) else panic("a row ends with its figure")
-  number.over(ratio.parse_decimal(bottom else "1") else panic("a fraction has a denominator"))
+fn number(figure: Str) -> Ratio {
+  digits = figure.replace(",", "")
+  (top, bottom) = digits.cut('/')
+  whole = ratio.parse_decimal(top) else panic("a figure is a number")
+  whole.over(ratio.parse_decimal(bottom else "1") else panic("a fraction has a denominator"))
+}
+
+fn printed_fraction(row: Str) -> Ratio { number(row.cut_last(' ').1 else "") }
+
+fn number_after(text: Str, words: Str) -> Ratio? { number((try text.cut_text(words).1).cut(' ').0) }
+
+// Reads the figures as the manager would, and tries them on the model.
+fn expect_safe_headline(sample: samples.Sample) {
+  text = headline(sample.text)
+  is_refused = text.contains("can't be reached")
+  expect is_refused == text.contains("\nLimiting stretch: ")
+
+  printed = number_after(text, if is_refused { "from a release of " } else { "Release " })
+  expect (printed is none) == text.starts_with("No release is needed")
+  release = printed else ratio.zero()
+  promised = number_after(text, "The most that can arrive is ") else sample.target
+  expect is_refused == promised.is_below(sample.target)
+  expect sample.allows(release)
+  expect not model.outcome(sample, release).arrival.is_below(promised)
+
+  if number_after(text, "it would take ") is some(needed) {
+    expect not sample.allows(needed)
+    expect not model.outcome(sample, needed).arrival.is_below(sample.target)
+  }
+}
+
+test "the release as it's printed is enough, and the dam can make it" (seed: u32) {
+  set_time_limit(120s)
+  expect_safe_headline(samples.draw(seed))
+}
+
+test "that holds with an outlet that's only just large enough, or only just too small" (seed: u32) {
+  set_time_limit(120s)
+  sample = samples.draw(seed)
+  release = plan.make(sample.with_outlet(none).river()).release
+  for rounding in [Round.floor, :ceiling] {
+    expect_safe_headline(sample.with_outlet(release.rounded(4, rounding)))
+  }
 }
 
 test "the printed accounts add up exactly" (seed: u32) {

@@ -75,6 +75,10 @@ fn Sample.add_user(edit self, edit rng: random.Rng) {
 fn decimal(value: Ratio) -> Text { value.to_fixed(6).without_trailing_zeros() }
 fn percent(share: Ratio) -> Text { "{decimal(share.times(ratio.whole(100)))}%" }
 
+fn dam_line(max_release: Ratio?) -> Text {
+  max_release.map(most => "dam P0: releases at most {decimal(most)}") else "dam P0"
+}
+
 fn stretch_line(stretch: Stretch, names_share: Bool) -> Text {
   var line = "stretch {stretch.name}: from P{stretch.from}, to P{stretch.to}"
   if names_share { line.add(", carries {percent(stretch.share)}") }
@@ -98,8 +102,10 @@ fn user_line(user: User, names_own_place: Bool) -> Text {
 
 // Writes the lines in any order, and leaves out some of what may be left out.
 fn Sample.describe(self, edit rng: random.Rng) -> Text {
-  outlet = @max_release.map(most => ": releases at most {decimal(most)}") else ""
-  var lines: List<Text> = ["dam P0{outlet}", "wetland P{@wetland()}: needs {decimal(@target)}"]
+  var lines: List<Text> = [
+    dam_line(@max_release),
+    "wetland P{@wetland()}: needs {decimal(@target)}",
+  ]
   for place in 0..@wetland() {
     branches = @stretches.filter(stretch => stretch.from == place)
     if branches.is_empty() { lines.push("end P{place}") }
@@ -164,6 +170,10 @@ pub fn draw(seed: u32, max_places: Size = 7, max_users: Size = 6) -> Sample {
   sample.add_inflows(edit rng)
   sample.text = sample.describe(edit rng)
   sample
+}
+
+pub fn Sample.with_outlet(self, max_release: Ratio?) -> Sample {
+  Sample { ..self, max_release, text: @text.replace(dam_line(@max_release), dam_line(max_release)) }
 }
 
 pub fn random_description(seed: u32) -> Text { draw(seed).text }
