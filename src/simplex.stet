@@ -123,6 +123,9 @@ fn Tableau.cheapest_column(self, row: Size) -> Size {
   var columns = raising.weights.keys().filter(column => raising.weight(column).is_positive())
   for earlier in @rows[..@unknown_count] {
     if columns.size <= 1 { break }
+
+    // They all cost nothing.
+    if not columns.any(column => earlier.weights.has(column)) { continue }
     costs = columns.map(column => earlier.weight(column).over(raising.weight(column)))
     lowest = ratio.least(costs)
     var cheapest = List<Size>()

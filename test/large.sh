@@ -22,3 +22,9 @@ total_in=$(awk '/^  Total in/ { print $3 }' out)
 total_out=$(awk '/^  Total out/ { print $3 }' out)
 test -n "$total_in"
 test "$total_in" = "$total_out"
+
+# With a small outlet, many users go short, so the check of their ranks runs at full size too.
+code=0
+sed 's/^dam P0$/dam P0: releases at most 1000/' river | "$PROGRAM" > out || code=$?
+test "$code" = 1
+grep -q '^Limiting stretch: the outlet of P0 passes at most 1,000 ML/day' out
