@@ -170,3 +170,48 @@ test "the printed accounts add up exactly" (seed: u32) {
 
   expect totals.size == 2 and totals[0] == totals[1]
 }
+
+// Returns the rows of a table, without its title and headings, as lists of words.
+fn rows_of(report: [Text], title: Str) -> List<List<Text>> {
+  found = report.first_where(part => part.starts_with(title)) else return []
+  found.lines()[2..].map(row => row.words().map(word => "{word}"))
+}
+
+fn printed_release(report: [Text]) -> Ratio { printed_fraction(report[1].lines()[1]) }
+
+test "each user is printed once, with their own figures and the model's take" (seed: u32) {
+  set_time_limit(120s)
+  sample = samples.draw(seed)
+  report = sections(sample.text)
+  takes = model.outcome(sample, printed_release(report)).takes
+  expected = sample.users.map(user => {
+    taken = takes[user.name]
+    "{user.rank} {user.name} {user.entitlement} {taken} {taken.times(user.returned)}"
+  })
+
+  expect rows_of(report, "Users").map(row => row.join(" ")).sorted() == expected.sorted()
+}
+
+test "a printed range is useless by the model, and the releases beside it aren't" (seed: u32) {
+  set_time_limit(120s)
+  sample = samples.draw(seed)
+  hair = ratio.one().over(ratio.whole(1_000_000_000))
+  for row in rows_of(sections(sample.text), "Where extra water") {
+    start = number(row[0])
+    end = if row[1] == "to" { number(row[2]) } else { start.plus(ratio.whole(1_000_000)) }
+    level = number(row[5])
+    expect model.outcome(sample, start).arrival == level
+    for release in [start.plus(hair), start.plus(end).over(ratio.whole(2)), end] {
+      arrival = model.outcome(sample, release).arrival
+      expect arrival == level or (row[3] == "falls" and arrival.is_below(level))
+    }
+
+    if start.is_positive() {
+      expect model.outcome(sample, start.minus(hair)).arrival.is_below(level)
+    }
+
+    if row[1] == "to" and sample.allows(end.plus(hair)) {
+      expect level.is_below(model.outcome(sample, end.plus(hair)).arrival)
+    }
+  }
+}
