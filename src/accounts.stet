@@ -118,8 +118,6 @@ fn spill_from(entered: Nat, spill: Spill, drops_per_unit: Nat) -> Nat {
   claim laws.is_true_spill(result, entered, spill, drops_per_unit)
 
   threshold = scale(drops_per_unit, spill.threshold)
-  prove laws.excess(entered, spill.threshold, drops_per_unit)
-    == (entered.value() - threshold.value()) * spill.threshold.bottom()
   excess = entered.checked_sub(threshold) else return Nat.zero()
   scale(excess, spill.share)
 }

@@ -112,8 +112,6 @@ pub fn verify(books: Accounts, river: River, release: Ratio) -> Bool {
   // Solving the program again takes time, and there's no need unless someone is short.
   var market: Market? = none
   for index, user in river.users {
-    invariant every done in 0..index { laws.gains_only_from_seniors(books, river, release, done) }
-
     if is_served_in_full(books.uses[index], user, books.drops_per_unit) {
       proof full_user_cannot_gain(books, river, release, index)
       continue

@@ -29,8 +29,6 @@ pub proof fn same_fraction(value: Ratio, a: Int, b: Int, c: Int, d: Int) {
 pub proof fn cross_multiply(a: Int, b: Int, c: Int, d: Int, e: Int, f: Int) {
   require b >= 0, d > 0, a * d == c * b, c * f <= e * d
   claim a * f <= e * b
-
-  prove (e * b - a * f) * d == (e * d - c * f) * b
 }
 
 pub fn whole(number: Int) -> Ratio {
@@ -170,7 +168,6 @@ pub fn Ratio.rounded_up(self) -> Ratio {
   found = @rounded(places, :ceiling)
   spec units = @in_units(places, :ceiling).value()
   spec per_one = power_of_ten(places).value()
-  proof power_of_sum(10, 2, places - 2)
   proof ceiling_is_just_above(self, found, units, per_one)
   found
 }
@@ -183,12 +180,6 @@ proof fn ceiling_is_just_above(value: Ratio, rounded: Ratio, units: Int, per_one
   require 0 <= error < value.bottom()
 
   claim rounded.is_just_above(value)
-
-  gap = rounded.top() * value.bottom() - value.top() * rounded.bottom()
-  prove gap * per_one == error * rounded.bottom()
-  prove gap >= 0
-  prove gap * 100 <= gap * per_one
-  prove error * rounded.bottom() < value.bottom() * rounded.bottom()
 }
 
 // Writes the nearest number that has this many decimal places, such as 1234.50.

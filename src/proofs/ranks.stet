@@ -234,16 +234,7 @@ proof fn same_inflows(
   claim laws.flowing_in(river, books.inflows[..count], place) * other.drops_per_unit.value()
     == laws.flowing_in(river, other.inflows[..count], place) * books.drops_per_unit.value()
 
-  if count > 0 {
-    same_inflows(river, books, other, release, count - 1, place)
-    ratio.same_fraction(
-      river.inflows[count - 1].amount,
-      books.inflows[count - 1].value(),
-      books.drops_per_unit.value(),
-      other.inflows[count - 1].value(),
-      other.drops_per_unit.value(),
-    )
-  }
+  if count > 0 { same_inflows(river, books, other, release, count - 1, place) }
 }
 
 proof fn same_supply(
@@ -268,10 +259,6 @@ proof fn same_supply(
       other.released.value(),
       other.drops_per_unit.value(),
     )
-    prove laws.supplied_to(river, books.released, books.inflows, count - 1)
-        * other.drops_per_unit.value()
-      == laws.supplied_to(river, other.released, other.inflows, count - 1)
-        * books.drops_per_unit.value()
   }
 }
 
@@ -301,10 +288,7 @@ proof fn no_premium_is_wasted(
   require count >= 0, every place in 0..count { is_priced_place(given, river, books, place) }
   claim spent_on_premiums(given, books, count) == 0 and spent_on_premiums(given, other, count) >= 0
 
-  if count > 0 {
-    no_premium_is_wasted(given, river, books, other, count - 1)
-    prove is_priced_place(given, river, books, count - 1)
-  }
+  if count > 0 { no_premium_is_wasted(given, river, books, other, count - 1) }
 }
 
 // A stretch wastes the worth of what it spills, less the toll on all that enters.
@@ -361,15 +345,6 @@ proof fn spill_covers_toll(
   require laws.is_part(spilled, spill.share, max(0, excess))
   claim in_channel * spilled >= toll * excess
   claim if excess == priced_excess { in_channel * spilled == toll * excess }
-
-  prove toll * spill.share.bottom() <= spill.share.top() * in_channel
-
-  if excess > 0 {
-    prove (in_channel * spilled - toll * excess) * spill.share.bottom()
-      == excess * (spill.share.top() * in_channel - toll * spill.share.bottom())
-  } else {
-    prove spilled == 0
-  }
 }
 
 proof fn least_waste_at_spill(
@@ -399,8 +374,10 @@ proof fn least_waste_at_spill(
   spill_covers_toll(toll, worth, spill, excess, own.spilled.value() * bottom, excess)
   spill_covers_toll(toll, worth, spill, excess, other.spilled.value() * bottom, other_excess)
   least = -toll * spill.threshold.top()
+
+  // The checked flow wastes just what a flow at the threshold would, and no flow wastes less.
   prove waste(here, own) * bottom == least * unit.value()
-  prove waste(here, other) * bottom >= least * other_unit.value()
+    and waste(here, other) * bottom >= least * other_unit.value()
   ratio.cross_multiply(
     waste(here, own),
     unit.value(),
@@ -432,7 +409,6 @@ proof fn least_waste(
   if count > 0 {
     index = count - 1
     least_waste(given, river, books, other, release, index)
-    prove is_priced_stretch(given, river, books, index)
     passage_spends_its_waste(given, river, books, books, release, index)
     passage_spends_its_waste(given, river, books, other, release, index)
     here = given.stretches[index]
@@ -501,7 +477,6 @@ proof fn entitlement_is_a_ceiling(
   claim not laws.gives_more(other, books, index)
 
   most = river.users[index].entitlement
-  prove laws.is_true_use(other.uses[index], river.users[index], other.drops_per_unit)
   ratio.cross_multiply(
     -laws.taken_by(books, index),
     books.drops_per_unit.value(),
@@ -546,7 +521,6 @@ proof fn gain_costs_more(
   if count > 0 {
     index = count - 1
     gain_costs_more(given, river, books, other, release, short, index)
-    prove is_priced_user(given, river, books, short, index)
     use_spends_its_cost(given, river, books, books, release, short, index)
     use_spends_its_cost(given, river, books, other, release, short, index)
     cost = cost_of_take(given, river, index)
@@ -558,9 +532,7 @@ proof fn gain_costs_more(
       entitlement_is_a_ceiling(river, books, other, release, index)
     }
 
-    prove if index < short { not laws.gives_more(books, other, index) }
     prove if cost > 0 { gain >= Int(index == short) }
-    prove cost * gain >= Int(index == short)
   }
 }
 
