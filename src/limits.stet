@@ -23,6 +23,16 @@ pub spec fn is_true_of(blockage: Blockage, stretch: Stretch) -> Bool {
   }
 }
 
+// The reason is true, and a stretch that's called full has reached its threshold in the flood.
+spec fn is_blocked(river: River, flood: Accounts, limit: Limit) -> Bool {
+  stretch = river.stretches.get(limit.stretch) else return false
+  is_true_of(limit.blockage, stretch)
+    and if limit.blockage is :full(level) {
+      flood.passages.get(limit.stretch) is some(passage)
+        and laws.excess(passage.entered, level, flood.drops_per_unit) >= 0
+    }
+}
+
 // No release, however it's shared, gets more through this stretch than the flood does.
 pub spec fn holds_back(river: River, flood: Accounts, stretch: Size) -> Bool {
   every other: Accounts {
@@ -52,9 +62,7 @@ spec fn leads_to(river: River, route: [Size], place: Place) -> Bool {
 pub spec fn are_true(named: [Limit], river: River, flood: Accounts) -> Bool {
   named.size > 0
     and every limit in named {
-      river.stretches.get(limit.stretch) is some(stretch)
-        and is_true_of(limit.blockage, stretch)
-        and holds_back(river, flood, limit.stretch)
+      is_blocked(river, flood, limit) and holds_back(river, flood, limit.stretch)
     }
     and every route: List<Size> {
       if leads_to(river, route, river.wetland) {

@@ -1,15 +1,6 @@
 // Why a blockage holds the water back, and why there's no way around those that are named.
 part of limits
 
-spec fn is_blocked(river: River, flood: Accounts, limit: Limit) -> Bool {
-  stretch = river.stretches.get(limit.stretch) else return false
-  is_true_of(limit.blockage, stretch)
-    and if limit.blockage is :full(level) {
-      flood.passages.get(limit.stretch) is some(passage)
-        and laws.excess(passage.entered, level, flood.drops_per_unit) >= 0
-    }
-}
-
 // What's left in a full stretch's channel is just its threshold, and no flow leaves more.
 proof fn threshold_is_a_ceiling(
   river: River,
