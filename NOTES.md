@@ -6,6 +6,7 @@
 - **Does the wetland have a rank?** Decided: no. Users may take released water up to their entitlements, and the wetland gets what they leave. So the release is never too small because someone took what they were allowed to.
 - **May a senior rely on a junior's returned water?** Decided: yes. So where a junior's drain bypasses a loss and supplies a senior, that junior may be served ahead of someone ranked between them. The plan supposes that every user takes and returns just what it says.
 - **What limits a river whose dam can't release enough?** Decided: the dam's outlet is named if a larger release would reach the target. If none would, the river's stretches are named.
+- **Must widening a named stretch be enough by itself?** Decided: no. It passes all that it ever can, but another stretch above or below it may become the limit as soon as it's widened.
 
 ## Rules that must always hold
 1. Water released and flowing in equals water delivered, consumed and lost, exactly.
@@ -20,7 +21,7 @@
 - If the target can't be reached, the accounts are for the smallest release that delivers the most.
 - Water that runs past an `end` counts as lost. Apart from the delivery, a way out that gets no water has no row in the accounts.
 - Figures have two decimal places, or enough to show two digits of a small number.
-- The release at the top is given as a fraction if rounding it up would pass the outlet's limit, or a peak after which too little arrives.
+- The release at the top is given as a fraction if rounding it up would pass the outlet's limit, or a peak after which too little arrives. So is the release that a larger outlet would have to make, at such a peak.
 - The curve and its useless ranges stop at the most that the dam can release.
 - A description is refused if water flows in a circle or into the dam, if anything draws from the wetland, if no stretches lead from the dam to the wetland, or if a place has no way in or no way out.
 - Names are compared without regard to case, and can't contain a comma or a #. Two stretches, two inflows or two users can't share a name.

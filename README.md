@@ -39,17 +39,33 @@ Write one thing on each line, in any order. A line that begins with # is a comme
 Rank 1 is the most senior, and ranks hold along the whole river. The most senior user gets all that any way of sharing could give them, then the next, and so on, and the wetland gets what's left. Equal ranks are served in the order they're listed. Where branches join again, more release can mean less arrival, and the curve shows that too.
 
 ## How sure it is
-**Proved,** for every run that gives an answer:
-- In the accounts, the release and the inflows equal what's delivered, consumed and lost, exactly.
-- No take in the accounts is more than that user's entitlement. That each user is listed just once is only tested.
-- By the curve that was traced, the release reaches the target, the dam can make it, and no smaller release would do. The target is called unreachable only if nothing that the dam can release reaches it on that curve. Tracing the curve is only tested.
+All of this is about a run that gives an answer. If a check fails, the program stops with a panic and prints none. That no valid river makes it do so is only tested.
+
+**Proved:**
+- The accounts balance exactly, in all and at each place. Each user, stretch and inflow is in them just once.
+- Each branch, spill, loss and return is just the share that the river gives it. No user takes more than their entitlement, or water that isn't there.
+- The users are put in order of rank, and equal ranks stay in the order that they were read.
+- The release that's rounded for the first line is less than 0.01 above the exact one, and never below it. Rounding never takes it past the outlet's limit, or to a release that isn't enough.
+- By the curve that was traced, no smaller release would reach the target. The target is called unreachable only if nothing that the dam can release reaches it on that curve, and the river is blamed only if no release at all does. Tracing the curve is only tested.
+- A stretch that's named as a limit is blocked in the way that's said. One that's called full really fills at some release, and no release gets more through it. If the outlet is named, it's too small for the release that's said to be needed.
 - Adding, subtracting, multiplying, dividing and comparing fractions is exact.
 
-**Checked on every run:** the release is followed down the river apart from the curve, and the two have to agree on each user's take and on the arrival. So no user is given water that isn't there.
+**Checked on every run,** with a proof that no answer skips the check, and that passing it means what's said here:
+- The ranks are honored: however else the release were shared, no user could get more unless someone more senior got less. This covers the accounts, and each release in the opening lines. It doesn't cover the rest of the printed curve.
+- Each of those releases, followed down the river apart from the curve, delivers what's promised.
+- Water counts as lost past an end only where no stretch leads on.
+- If the river is too small, at least one stretch is named, and every chain of stretches from the dam to the wetland has one of them.
 
-**Only tested:** that the ranks are honored and the curve is right, against a separate slow model on random rivers; the useless ranges; which stretch is named as the limit; and reading the description and printing the report, including its rounding.
+**Checked on every run,** with no such proof: the curve and the accounts agree on each take and on the arrival, and a rounded release is printed only if its figure reads back as the same number.
 
-A river of 100 stretches and 50 users takes about a second. One of 300 stretches and 150 users takes most of a minute, as do 1,000 users on a short river.
+**Only tested:**
+- The curve, the useless ranges and the most that can arrive. They're compared with a separate slow model on random rivers of up to 7 places and 6 users, with their lines shuffled. The model never sees the program's reading of the description. On rivers of up to 16 places and 16 users, the check of the ranks is run all along the curve.
+- That no stretch is named needlessly: each is below the dam, and water that got past it would reach the wetland.
+- Reading the description, and printing the report. The proofs start from the river as it was read, and stop at the plan.
+
+A river of 100 stretches and 50 users takes about a second, of which the checks may be a quarter. One of 300 stretches and 150 users takes most of a minute, and 1,000 users on a short river take about 20 seconds.
 
 ## Where things are
-In src/, `statement` and `description` read a `river`. `relation` states it as a linear program, which `simplex` solves for every release at once. `curve` reads the result backward from the target, `accounts` follows that release downstream, `plan` puts those together, and `report` writes them out.
+In src/, `statement` and `description` read a `river`. `relation` states it as a linear program, which `simplex` solves for every release at once. `curve` reads the result backward from the target, and `accounts` follows that release downstream. `ranks` checks those accounts by the `prices` of the water, and `limits` finds what holds a river back. `plan` puts those together, and `report` writes them out.
+
+`laws` says what true accounts and honored ranks are, so read it to see what the claims mean. The longer proofs are in src/proofs/.
