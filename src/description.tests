@@ -103,3 +103,8 @@ test "the dam is at the top, and the wetland is below it" {
   expect complaint("dam D\nwetland {each("D", "W")}: needs 1")
     == "no stretches lead from the dam to the wetland"
 }
+
+test "a comment doesn't hide the user on the next line" {
+  expect complaint(simple + "# New licence\ruser u: at D, rank 1, takes up to 50")
+    == "line 4: there's a line break inside this line. End each line with LF or CR LF"
+}
