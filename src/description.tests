@@ -1,3 +1,5 @@
+import ./samples
+
 const marshes: Str = embed "../examples/marshes.river"
 const simple = "dam D\nwetland W: needs 1\nstretch s: from D, to W\n"
 
@@ -107,4 +109,31 @@ test "the dam is at the top, and the wetland is below it" {
 test "a comment doesn't hide the user on the next line" {
   expect complaint(simple + "# New licence\ruser u: at D, rank 1, takes up to 50")
     == "line 4: there's a line break inside this line. End each line with LF or CR LF"
+}
+
+// Unicode says that each of these has to start a new line.
+const line_ends: List<Text> = [
+  "\n",
+  "\r\n",
+  "\r",
+  "\u{b}",
+  "\u{c}",
+  "\u{85}",
+  "\u{2028}",
+  "\u{2029}",
+]
+
+test "however a line ends, the next one is read or else the description is refused" (seed: u32) {
+  lines = samples.random_description(seed).lines().flat_map(line => ["# a note", "{line}"])
+  expected = read(lines.join("\n"))
+  for at in 1..lines.size {
+    for end in line_ends {
+      found = read(lines[..at].join("\n") + end + lines[at..].join("\n")) catch _ {
+        expect not end.ends_with("\n")
+        continue
+      }
+
+      expect found == expected
+    }
+  }
 }
