@@ -24,4 +24,5 @@
 - The release at the top is given as a fraction if rounding it up would pass the outlet's limit, or a peak after which too little arrives. So is the release that a larger outlet would have to make, at such a peak.
 - The curve and its useless ranges stop at the most that the dam can release.
 - A description is refused if water flows in a circle or into the dam, if anything draws from the wetland, if no stretches lead from the dam to the wetland, or if a place has no way in or no way out.
+- Lines end with LF or CR LF. Any other line break inside a line is refused, even in a comment.
 - Names are compared without regard to case, and can't contain a comma or a #. Two stretches, two inflows or two users can't share a name.

@@ -1,5 +1,6 @@
 // One line of a river's description, such as `user Dubbo: at Weir, rank 1, takes up to 60`. It has
 // a keyword, a name, and details that each begin with a label.
+import unicode
 import ./ratio
 import ./river { Amount, Share }
 
@@ -12,8 +13,15 @@ pub type Statement { pub readonly keyword: Text, pub readonly name: Text, unread
 
 fn single_spaced(text: Str) -> Text { text.words().list().join(" ") }
 
+fn is_line_break(c: Char) -> Bool { c is '\n'..='\r' | '\u{85}' | '\u{2028}' | '\u{2029}' }
+
 // Returns none for a blank line or a comment.
 pub fn parse(line: Str) -> Statement? {
+  // An editor may show this as two lines, and a comment in the first would hide the second.
+  if unicode.trim(line).char_list().any(c => is_line_break(c)) {
+    fail mistake("there's a line break inside this line. End each line with LF or CR LF")
+  }
+
   text = single_spaced(line)
   if text.is_empty() or text.starts_with("#") { return none }
 
