@@ -137,3 +137,11 @@ test "however a line ends, the next one is read or else the description is refus
     }
   }
 }
+
+test "a no-break space is a space" {
+  gap = each("\u{a0}", "\u{202f}", " \u{a0}")
+  user = "user Dubbo town: at D, rank 1, takes up to 50\n"
+  expect complaint(simple + user + user.replace("o t", "o{gap}t"))
+    == "line 5: user Dubbo town is listed twice"
+  expect read(marshes.replace(" ", gap)) == read(marshes)
+}
