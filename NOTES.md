@@ -25,4 +25,4 @@
 - The curve and its useless ranges stop at the most that the dam can release.
 - A description is refused if water flows in a circle or into the dam, if anything draws from the wetland, if no stretches lead from the dam to the wetland, or if a place has no way in or no way out.
 - Lines end with LF or CR LF. Any other line break inside a line is refused, even in a comment.
-- Names are compared without regard to case, and can't contain a comma or a #. Two stretches, two inflows or two users can't share a name.
+- Names are compared without regard to case, and any run of spaces, even no-break ones, counts as one. They can't contain a comma or a #. Two stretches, two inflows or two users can't share a name.

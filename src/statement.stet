@@ -11,7 +11,7 @@ pub fn mistake(message: Str) -> Mistake { Mistake { message } }
 
 pub type Statement { pub readonly keyword: Text, pub readonly name: Text, unread: List<Text> }
 
-fn single_spaced(text: Str) -> Text { text.words().list().join(" ") }
+fn single_spaced(text: Str) -> Text { unicode.words(text).join(" ") }
 
 fn is_line_break(c: Char) -> Bool { c is '\n'..='\r' | '\u{85}' | '\u{2028}' | '\u{2029}' }
 
