@@ -68,6 +68,20 @@ test "a stretch that passes nothing is named" {
       """
 }
 
+test "an outlet that holds the water back is named, even if the river is too small as well" {
+  expect headline("""
+    dam D: releases at most 10
+    wetland W: needs 500
+    stretch choke: from D, to W, spills 100% above 200
+    """)
+    == """
+      The target of 500 ML/day at W can't be reached.
+      Limiting stretch: choke, from D to W, spills everything above 200 ML/day.
+      Limiting stretch: the outlet of D passes at most 10 ML/day, and a larger one could deliver 200.00 ML/day.
+      The most that can arrive is 10.00 ML/day, from a release of 10.00 ML/day.
+      """
+}
+
 fn sections(text: Str) -> List<Text> {
   described = description.read(text)
   write(described, plan.make(described), :exact).split_text("\n\n").map(part => part.trim_end())
