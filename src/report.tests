@@ -171,6 +171,26 @@ test "that holds with an outlet that's only just large enough, or only just too 
   }
 }
 
+test "the outlet is named just if it keeps water from a wetland that's short" (seed: u32) {
+  set_time_limit(120s)
+  unlimited = samples.draw(seed).with_outlet(none)
+  best = plan.make(unlimited.river()).release
+  most = model.outcome(unlimited, best).arrival
+  for outlet in [ratio.zero(), best.over(ratio.whole(2)), best.plus(ratio.one())] {
+    sample = unlimited.with_outlet(outlet.rounded(2, :floor))
+    report = sections(sample.text)
+    arrival = model.outcome(sample, printed_release(report)).arrival
+    expect report[0].contains("the outlet of") == arrival.is_below(most)
+
+    // It says what a larger outlet would do.
+    if arrival.is_below(most) and most.is_below(sample.target) {
+      expect number_after(report[0], "could deliver ") == most
+    } else if arrival.is_below(most) {
+      expect number_after(report[0], "it would take ") == best
+    }
+  }
+}
+
 test "the printed accounts add up exactly" (seed: u32) {
   var sum = ratio.zero(), totals = List<Ratio>()
   for row in sections(samples.random_description(seed))[1].lines()[1..] {
