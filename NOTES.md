@@ -5,7 +5,7 @@
 - **What do equal ranks mean?** Decided: the user who is listed first is served first. They don't share a shortage in proportion.
 - **Does the wetland have a rank?** Decided: no. Users may take released water up to their entitlements, and the wetland gets what they leave. So the release is never too small because someone took what they were allowed to.
 - **May a senior rely on a junior's returned water?** Decided: yes. So where a junior's drain bypasses a loss and supplies a senior, that junior may be served ahead of someone ranked between them. The plan supposes that every user takes and returns just what it says.
-- **What limits a river whose dam can't release enough?** Decided: the dam's outlet is named if a larger release would reach the target. If none would, the river's stretches are named.
+- **What limits a river whose dam can't release enough?** Decided: the dam's outlet is named whenever a larger release would deliver more. The river's stretches are named if no release at all would reach the target, so both may be.
 - **Must widening a named stretch be enough by itself?** Decided: no. It passes all that it ever can, but another stretch above or below it may become the limit as soon as it's widened.
 
 ## Rules that must always hold

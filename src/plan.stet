@@ -12,7 +12,8 @@ pub type Verdict =
   | reached
   // The river could carry it, but the dam can't release it. The setting is as in a Plan.
   | outlet_too_small(needed: Ratio, setting: Ratio)
-  | river_too_small(List<Limit>)
+  // The capacity is the most that could arrive, with an outlet of any size.
+  | river_too_small(named: List<Limit>, capacity: Ratio)
 
 // If the target can't be reached, the release is the smallest that comes as close as any can.
 pub data Plan {
@@ -115,10 +116,10 @@ pub fn make(river: River) -> Plan {
       and setting.is_just_above(needed)
   }
 
-  claim if result.verdict is :river_too_small(named) { are_limits(named, river) }
+  claim if result.verdict is :river_too_small(named, _) { are_limits(named, river) }
 
   // The river is only blamed if no outlet would be large enough.
-  claim if result.verdict is :river_too_small(_) {
+  claim if result.verdict is :river_too_small(_, _) {
     every segment in relation.trace_curve(river) {
       every other: Ratio { not segment.delivers(river.target, other) }
     }
@@ -172,7 +173,7 @@ pub fn make(river: River) -> Plan {
       _ = accounts_that_meet(river, whole_curve, release, river.target)
       :outlet_too_small(release, setting_for(river, whole_curve, release, river.target))
     }
-    none => :river_too_small(find_limits(river, whole_curve))
+    none => :river_too_small(find_limits(river, whole_curve), curve.highest_arrival(whole_curve))
   }
 
   goal = curve.highest_arrival(segments)

@@ -9,7 +9,7 @@ fn answer(text: Str) -> Text {
   verdict = match found.verdict {
     :reached => "reached"
     :outlet_too_small(needed, _) => "needs {needed}"
-    :river_too_small(named) =>
+    :river_too_small(named, _) =>
       named.map(limit => "{described.stretches[limit.stretch].name} {limit.blockage}").join(", ")
   }
 
@@ -89,7 +89,7 @@ test "the limits cut the wetland off from the dam, and a flood gets no more thro
   seed: u32,
 ) {
   sample = River { ..samples.random_river(seed), target: ratio.whole(1000) }
-  :river_too_small(named) = make(sample).verdict else return
+  :river_too_small(named, _) = make(sample).verdict else return
   names = named.map(limit => sample.stretches[limit.stretch].name)
   cut = River {
     ..sample,
@@ -110,7 +110,7 @@ test "the limits cut the wetland off from the dam, and a flood gets no more thro
 
 test "more water would reach the wetland if it got past a named stretch" (seed: u32) {
   sample = River { ..samples.random_river(seed), target: ratio.whole(1000) }
-  :river_too_small(named) = make(sample).verdict else return
+  :river_too_small(named, _) = make(sample).verdict else return
   release = ratio.whole(1_000_000_000)
   flood = accounts_at(sample, relation.trace_curve(sample), release)
   takes: List<Amount> = flood.uses.map(use => flood.in_units(use.taken))

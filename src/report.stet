@@ -66,6 +66,12 @@ fn Report.limit(self, limit: Limit) -> Text {
   "Limiting stretch: {stretch.name}, {course}, {reason}.\n"
 }
 
+fn Report.outlet_limit(self, remedy: Str) -> Text {
+  dam = @river.places[@river.dam]
+  most = @river.max_release else panic("only an outlet with a limit is too small")
+  "Limiting stretch: the outlet of {dam} passes at most {@as_given(most)}, and {remedy}.\n"
+}
+
 fn Report.headline(self) -> Text {
   dam = @river.places[@river.dam]
   wetland = @river.places[@river.wetland]
@@ -75,12 +81,15 @@ fn Report.headline(self) -> Text {
     :reached if @plan.release.is_zero() =>
       return "No release is needed: {wetland} gets its {target} without one.\n"
     :reached => return "Release {release} from {dam} to get {target} to {wetland}.\n"
-    :river_too_small(found) => found.map(limit => @limit(limit)).join("")
-    :outlet_too_small(needed, setting) => {
-      most = @river.max_release else panic("only an outlet with a limit is too small")
-      "Limiting stretch: the outlet of {dam} passes at most {@as_given(most)}, "
-        + "and it would take {@to_set(needed, setting)}.\n"
+    :river_too_small(found, capacity) => {
+      var lines = found.map(limit => @limit(limit))
+      if @plan.goal.is_below(capacity) {
+        lines.push(@outlet_limit("a larger one could deliver {@rounded_down(capacity)}"))
+      }
+
+      lines.join("")
     }
+    :outlet_too_small(needed, setting) => @outlet_limit("it would take {@to_set(needed, setting)}")
   }
 
   "The target of {target} at {wetland} can't be reached.\n{causes}"
