@@ -1,0 +1,37 @@
+#!/bin/sh
+# Runs the built program on a river with a whole valley's licences, which mustn't take minutes.
+set -eu
+
+# In seconds of processor time, which is several times what a run should need.
+ulimit -t 40
+
+# Draws a river with this many stretches and users, and with anabranches, spills and drains.
+draw() {
+  awk -v stretches="$1" -v users="$2" '
+    function below(n) { seed = seed * 16807 % 2147483647; return seed % n }
+    BEGIN {
+      seed = 1
+      print "dam P0\nwetland P" stretches ": needs 500"
+      for (i = 0; i < stretches; i++) {
+        printf "stretch S%d: from P%d, to P%d, loses %.1f%%", i, i, i + 1, below(30) / 10
+        if (i % 5 == 2) printf ", spills %d%%", 5 + below(30)
+        if (i % 5 == 2) printf " above %d", 2000 + below(18000)
+        print ""
+        if (i % 7 == 3 && i + 4 <= stretches) {
+          print "stretch B" i ": from P" i ", to P" (i + 4) ", carries 15%, loses 6%"
+        }
+      }
+
+      for (i = 0; i < users; i++) {
+        at = below(stretches)
+        printf "user U%d: at P%d, rank %d", i, at, 1 + below(3)
+        printf ", takes up to %.1f", below(400) / 10
+        printf ", returns %d%%", below(40)
+        printf " to P%d\n", at + below(2)
+      }
+    }'
+}
+
+draw 50 900 > river
+"$PROGRAM" river > out
+grep -q '^    Delivered to P50  *500.00$' out
