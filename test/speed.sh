@@ -1,8 +1,8 @@
 #!/bin/sh
-# Runs the built program on a river with a whole valley's licences, which mustn't take minutes.
+# Runs the built program on large rivers of several shapes. None may take minutes.
 set -eu
 
-# In seconds of processor time, which is several times what a run should need.
+# In seconds of processor time, which is several times what any one run should need.
 ulimit -t 40
 
 # Draws a river with this many stretches and users, and with anabranches, spills and drains.
@@ -32,6 +32,22 @@ draw() {
     }'
 }
 
-draw 50 900 > river
-"$PROGRAM" river > out
-grep -q '^    Delivered to P50  *500.00$' out
+# Runs the program on standard input, and checks the exit code and one line of what it prints.
+check() {
+  code=0
+  "$PROGRAM" > out || code=$?
+  if [ "$code" != "$1" ] || ! grep -q -- "$2" out; then
+    echo "expected exit code $1 and '$2', but got $code and: $(head -n 3 out)"
+    exit 1
+  fi
+}
+
+# A whole valley's licences.
+draw 50 900 | check 0 '^    Delivered to P50  *500.00$'
+
+# A long river, whose fractions have hundreds of digits.
+draw 280 140 | check 0 '^    Delivered to P280  *500.00$'
+
+# A drought, where most users are short and each shortage has to be explained.
+draw 50 700 | sed 's/^dam P0$/dam P0: releases at most 1000/' |
+  check 1 '^Limiting stretch: the outlet of P0 passes at most 1,000 ML/day'
