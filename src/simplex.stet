@@ -48,25 +48,42 @@ pub fn Formula.given(self, unknowns: [Line]) -> Line {
 // The best unknowns for the releases from `start` to where the next piece starts.
 pub data Piece { start: Ratio, unknowns: List<Line> }
 
-// The first rows are the unknowns, and the rest are the formulas. Each is written in terms of the
-// rows that are now held at zero, so its fixed part is its value. The first weight in each column
-// is positive, which says that no held row could be let go without making the answer worse.
+// Some of the unknowns and formulas are held at zero, and each of those has a column. Each unknown
+// has a row, which gives it in terms of the columns, so its fixed part is its value. The first
+// weight in each column is positive, which says that nothing held could be let go without making
+// the answer worse.
+//
+// Most of those rows have just one weight. A formula's row may have one for every column, so it's
+// only worked out when it's needed.
+//
+// A position counts through the unknowns, and then on through the formulas.
 pub type Tableau {
-  unknown_count: Size,
   rows: List<Formula>,
-  held: List<Size>,  // the row that each column stands for
+  formulas: List<Formula>,  // in terms of the unknowns
+  values: List<Line>,       // for each position
+  held: List<Size>,         // the position that each column stands for
 }
 
 fn Tableau.new(unknown_count: Size, formulas: [Formula]) -> Tableau {
-  var rows = List.filled_by(unknown_count, i => unknown(i))
-  rows.extend(formulas)
-  Tableau { unknown_count, rows, held: List.filled_by(unknown_count, i => i) }
+  rows = List.filled_by(unknown_count, i => unknown(i))
+  values = rows.map(row => row.fixed) + formulas.map(formula => formula.fixed)
+  Tableau { rows, formulas, values, held: List.filled_by(unknown_count, i => i) }
+}
+
+// Returns an unknown or a formula in terms of the columns.
+fn Tableau.row(self, position: Size) -> Formula {
+  if position < @rows.size { return @rows[position] }
+
+  formula = @formulas[position - @rows.size]
+  var row = known(formula.fixed)
+  for index, weight in formula.weights { row.add_times(@rows[index], weight) }
+  row
 }
 
 // Each pivot makes the answer strictly worse just after the release, so this can't go in circles.
 fn Tableau.settle(edit self, release: Ratio) {
-  while @rows.find_where(row => is_negative_just_after(row.fixed, release)) is some(row) {
-    @pivot(row, @cheapest_column(row))
+  while @values.find_where(value => is_negative_just_after(value, release)) is some(position) {
+    @hold(position)
   }
 }
 
@@ -75,7 +92,7 @@ pub fn solve(unknown_count: Size, formulas: [Formula]) -> List<Piece> {
   var tableau = Tableau(unknown_count, formulas), pieces = List<Piece>(), start = ratio.zero()
   loop {
     tableau.settle(start)
-    unknowns = tableau.rows[..unknown_count].map(row => row.fixed)
+    unknowns = tableau.values[..unknown_count]
     is_unchanged = pieces.last() is some(last) and last.unknowns == unknowns
     if not is_unchanged { pieces.push(Piece { start, unknowns }) }
     start = tableau.next_bend() else return pieces
@@ -101,50 +118,70 @@ pub fn Tableau.multipliers(self, index: Size) -> List<(Size, Ratio)> {
     }
   }
 
-  sum.weights.filter_map(
-    (column, weight) => (try Size.of(@held[column] - @unknown_count), copy weight)
-  )
+  sum.weights.filter_map((column, weight) => (try Size.of(@held[column] - @rows.size), copy weight))
 }
 
 fn is_negative_just_after(value: Line, release: Ratio) -> Bool {
+  if value.slope.is_zero() { return value.base.is_negative() }
   sign = value.sign_at(release)
   sign < 0 or (sign == 0 and value.slope.is_negative())
 }
 
-// Returns the first release at which a row falls to zero.
+// Returns the first release at which a value falls to zero.
 fn Tableau.next_bend(self) -> Ratio? {
-  falling = @rows.filter(row => row.fixed.slope.is_negative())
-  ratio.least(falling.map(row => row.fixed.crossing(ratio.zero())))
+  falling = @values.filter(value => value.slope.is_negative())
+  ratio.least(falling.map(value => value.crossing(ratio.zero())))
 }
 
 // Of the columns that could raise this row, returns the one that costs the earliest unknowns least.
-fn Tableau.cheapest_column(self, row: Size) -> Size {
-  raising = @rows[row]
-  var columns = raising.weights.keys().filter(column => raising.weight(column).is_positive())
-  for earlier in @rows[..@unknown_count] {
+fn Tableau.cheapest_column(self, raising: Formula) -> Size {
+  var columns = Set.of(raising.weights.keys())
+  columns.retain(column => raising.weight(column).is_positive())
+  for earlier in @rows {
     if columns.size <= 1 { break }
 
-    // They all cost nothing.
-    if not columns.any(column => earlier.weights.has(column)) { continue }
-    costs = columns.map(column => earlier.weight(column).over(raising.weight(column)))
-    lowest = ratio.least(costs)
-    var cheapest = List<Size>()
-    for index, column in columns {
-      if costs[index] == lowest { cheapest.push(column) }
+    // The columns that aren't in this row cost nothing.
+    priced = earlier.weights.keys().filter(column => columns.has(column))
+    costs = priced.map(column => earlier.weight(column).over(raising.weight(column)))
+    lowest = ratio.least(costs) else continue
+    if lowest.is_positive() and priced.size < columns.size {
+      for column in priced { _ = columns.swap_remove(column) }
+    } else {
+      columns = Set()
+      for index, column in priced {
+        if costs[index] == lowest { columns.add(column) }
+      }
     }
-
-    columns = cheapest
   }
 
-  columns.first() else panic("the formulas can always be satisfied")
+  columns.keys().first() else panic("the formulas can always be satisfied")
 }
 
-// Holds this row at zero, in place of the one that the column stood for.
-fn Tableau.pivot(edit self, row: Size, column: Size) {
-  change = unknown(column).minus(@rows[row]).times(ratio.one().over(@rows[row].weight(column)))
-  for edit each_row in @rows {
-    if each_row.weights.has(column) { each_row.add_times(change, each_row.weight(column)) }
+// Pivots, to hold this position at zero in place of the one whose column is cheapest.
+fn Tableau.hold(edit self, position: Size) {
+  row = @row(position)
+  column = @cheapest_column(row)
+  change = unknown(column).minus(row).times(ratio.one().over(row.weight(column)))
+
+  var moved = List<(Size, Ratio)>()  // each unknown that has the column, and its weight there
+  for index, edit each_row in @rows {
+    if not each_row.weights.has(column) { continue }
+    weight = each_row.weight(column)
+    each_row.add_times(change, weight)
+    @values[index] = each_row.fixed
+    moved.push((index, weight))
   }
 
-  @held[column] = row
+  for at, formula in @formulas {
+    var weight = ratio.zero()
+    for (index, rate) in moved {
+      if formula.weights.get(index) is some(own) { weight = weight.plus(own.times(rate)) }
+    }
+
+    if weight.is_zero() { continue }
+    edit value = @values[@rows.size + at]
+    value = value.plus(change.fixed.times(weight))
+  }
+
+  @held[column] = position
 }
