@@ -26,7 +26,16 @@ pub spec fn Line.reaches(self, value: Ratio, release: Ratio) -> Bool {
 pub fn Line.at(self, release: Ratio) -> Ratio {
   claim result.equals(@top_at(release), @bottom_at(release))
 
-  @base.plus(@slope.times(release))
+  rise = @slope.times(release)
+  value = @base.plus(rise)
+  proof ratio.same_sum(
+    value,
+    @base,
+    rise,
+    @slope.top() * release.top(),
+    @slope.bottom() * release.bottom(),
+  )
+  value
 }
 
 // This is much quicker than `at`, since it has no fraction to reduce.

@@ -25,6 +25,16 @@ pub proof fn same_fraction(value: Ratio, a: Int, b: Int, c: Int, d: Int) {
   claim a * d == c * b
 }
 
+// A sum is the same if its second part is written as c / d.
+pub proof fn same_sum(sum: Ratio, first: Ratio, second: Ratio, c: Int, d: Int) {
+  require second.equals(c, d)
+  require sum.equals(
+    first.top() * second.bottom() + second.top() * first.bottom(),
+    first.bottom() * second.bottom(),
+  )
+  claim sum.equals(first.top() * d + c * first.bottom(), first.bottom() * d)
+}
+
 // If a / b is c / d, and that's at most e / f, then a / b is at most e / f.
 pub proof fn cross_multiply(a: Int, b: Int, c: Int, d: Int, e: Int, f: Int) {
   require b >= 0, d > 0, a * d == c * b, c * f <= e * d
@@ -103,8 +113,17 @@ pub fn Ratio.negated(self) -> Ratio {
 pub fn Ratio.plus(self, other: Ratio) -> Ratio {
   claim result.equals(@top() * other.bottom() + other.top() * @bottom(), @bottom() * other.bottom())
 
-  top = @numerator.mul(other.denominator).add(other.numerator.mul(@denominator))
-  fraction(top, @denominator.mul(other.denominator))
+  if @is_zero() { return other }
+  if other.is_zero() { return self }
+
+  // Only a factor that the denominators share can cancel.
+  unshared = fraction(@denominator, other.denominator)
+  top = @numerator.mul(unshared.denominator).add(other.numerator.mul(unshared.numerator))
+  sum = fraction(top, divide_exactly(@denominator, unshared.numerator))
+  Ratio {
+    numerator: sum.numerator,
+    denominator: sum.denominator.mul(unshared.numerator).mul(unshared.denominator),
+  }
 }
 
 pub fn Ratio.minus(self, other: Ratio) -> Ratio {
@@ -116,14 +135,26 @@ pub fn Ratio.minus(self, other: Ratio) -> Ratio {
 pub fn Ratio.times(self, other: Ratio) -> Ratio {
   claim result.equals(@top() * other.top(), @bottom() * other.bottom())
 
-  fraction(@numerator.mul(other.numerator), @denominator.mul(other.denominator))
+  if @is_zero() or other.is_zero() { return zero() }
+
+  // It's much quicker to cancel before multiplying, while the numbers are small.
+  first = fraction(@numerator, other.denominator)
+  second = fraction(other.numerator, @denominator)
+  Ratio {
+    numerator: first.numerator.mul(second.numerator),
+    denominator: first.denominator.mul(second.denominator),
+  }
 }
 
 pub fn Ratio.over(self, other: Ratio) -> Ratio {
   require not other.is_zero()
   claim result.equals(@top() * other.bottom(), @bottom() * other.top())
 
-  fraction(@numerator.mul(other.denominator), @denominator.mul(other.numerator))
+  if other.is_negative() {
+    @times(Ratio { numerator: other.denominator.neg(), denominator: other.numerator.neg() })
+  } else {
+    @times(Ratio { numerator: other.denominator, denominator: other.numerator })
+  }
 }
 
 fn power_of_ten(places: Size) -> Integer { Integer.from_int(10).pow(places) }

@@ -1,7 +1,7 @@
 type Small = Int where -1000 <= it <= 1000
 type Divisor = Int where -1000 <= it <= 1000 and it != 0
 
-fn of(top: Int, bottom: Int) -> Ratio { whole(top).over(whole(bottom)) }
+fn of(top: Int, bottom: Int) -> Ratio { fraction(Integer.from_int(top), Integer.from_int(bottom)) }
 
 test "arithmetic gives school fractions" (a: Small, b: Divisor, c: Divisor, d: Divisor) {
   expect of(a, b).plus(of(c, d)) == of(a * d + c * b, b * d)
@@ -9,6 +9,19 @@ test "arithmetic gives school fractions" (a: Small, b: Divisor, c: Divisor, d: D
   expect of(a, b).times(of(c, d)) == of(a * c, b * d)
   expect of(a, b).over(of(c, d)) == of(a * d, b * c)
   expect of(a, b).is_below(of(c, d)) == of(a, b).minus(of(c, d)).is_negative()
+}
+
+// `==` depends on this. Small numbers share factors in every way, and often cancel to nothing.
+test "every answer is in its lowest terms" {
+  for a in -6..=6 {
+    for c in -6..=6 {
+      for (b, d) in [1, 2, 3, 4, 6, 12].flat_map(b => [1, 2, 4, 5, 6, 9].map(d => (b, d))) {
+        expect of(a, b).plus(of(c, d)) == of(a * d + c * b, b * d)
+        expect of(a, b).times(of(c, d)) == of(a * c, b * d)
+        if c != 0 { expect of(a, b).over(of(c, d)) == of(a * d, b * c) }
+      }
+    }
+  }
 }
 
 test "a fraction is written in its lowest terms" {
