@@ -7,8 +7,8 @@ pub data Segment {
   start: Ratio,
   end: Ratio?,
   arrival: Line,
-  takes: List<Line>,     // for each of `River.users`
-  spilling: List<Size>,  // the positions in `River.stretches` where extra water spills
+  takes: List<Frozen<Line>>,  // for each of `River.users`
+  spilling: List<Size>,       // the positions in `River.stretches` where extra water spills
 }
 
 pub spec fn Segment.spans(self, release: Ratio) -> Bool {

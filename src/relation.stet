@@ -14,14 +14,14 @@ import ./simplex { Formula }
 type Bound = some_take | water_left(Place) | spill_share(stretch: Size)
 
 type Program {
-  takes: List<Formula>,
+  user_count: Size,
   spilling_stretches: List<Size>,  // the stretch for each unknown after the users'
-  never_negative: List<Formula>,
-  bounds: List<Bound>,  // for each of those
+  never_negative: List<Formula>,   // The users' takes come first.
+  bounds: List<Bound>,             // for each of those
   arrival: Formula,
 }
 
-fn Program.unknown_count(self) -> Size { @takes.size + @spilling_stretches.size }
+fn Program.unknown_count(self) -> Size { @user_count + @spilling_stretches.size }
 
 fn state_program(river: River) -> Program {
   takes = List.filled_by(river.users.size, index => {
@@ -65,27 +65,32 @@ fn state_program(river: River) -> Program {
     }
   }
 
-  Program { takes, spilling_stretches, never_negative, bounds, arrival: flows[river.wetland] }
+  Program {
+    user_count: takes.size,
+    spilling_stretches,
+    never_negative,
+    bounds,
+    arrival: flows[river.wetland],
+  }
 }
 
 // Covers every release from zero up, whatever the dam's outlet allows.
 pub fn trace_curve(river: River) -> List<Segment> {
   program = state_program(river)
-  user_count = program.takes.size
   pieces = simplex.solve(program.unknown_count(), program.never_negative)
 
   List.filled_by(pieces.size, index => {
     unknowns = pieces[index].unknowns
     var spilling = List<Size>()
     for at, stretch in program.spilling_stretches {
-      if unknowns[user_count + at].slope.is_positive() { spilling.push(stretch) }
+      if unknowns[program.user_count + at].slope.is_positive() { spilling.push(stretch) }
     }
 
     Segment {
       start: pieces[index].start,
       end: pieces.get(index + 1)?.start,
       arrival: program.arrival.given(unknowns),
-      takes: program.takes.map(formula => formula.given(unknowns)),
+      takes: pieces[index].formulas[..program.user_count],
       spilling,
     }
   })

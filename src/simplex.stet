@@ -39,14 +39,15 @@ pub fn Formula.minus(take self, other: Formula) -> Formula {
   difference
 }
 
-pub fn Formula.given(self, unknowns: [Line]) -> Line {
+pub fn Formula.given(self, unknowns: [Frozen<Line>]) -> Line {
   var value = @fixed
   for index, weight in @weights { value = value.plus(unknowns[index].times(weight)) }
   value
 }
 
-// The best unknowns for the releases from `start` to where the next piece starts.
-pub data Piece { start: Ratio, unknowns: List<Line> }
+// The best unknowns for the releases from `start` to where the next piece starts, and what the
+// formulas then come to. Few of them change from one piece to the next, so the rest are shared.
+pub data Piece { start: Ratio, unknowns: List<Frozen<Line>>, formulas: List<Frozen<Line>> }
 
 // Some of the unknowns and formulas are held at zero, and each of those has a column. Each unknown
 // has a row, which gives it in terms of the columns, so its fixed part is its value. The first
@@ -59,14 +60,14 @@ pub data Piece { start: Ratio, unknowns: List<Line> }
 // A position counts through the unknowns, and then on through the formulas.
 pub type Tableau {
   rows: List<Formula>,
-  formulas: List<Formula>,  // in terms of the unknowns
-  values: List<Line>,       // for each position
-  held: List<Size>,         // the position that each column stands for
+  formulas: List<Formula>,     // in terms of the unknowns
+  values: List<Frozen<Line>>,  // for each position
+  held: List<Size>,            // the position that each column stands for
 }
 
 fn Tableau.new(unknown_count: Size, formulas: [Formula]) -> Tableau {
   rows = List.filled_by(unknown_count, i => unknown(i))
-  values = rows.map(row => row.fixed) + formulas.map(formula => formula.fixed)
+  values = (rows + formulas).map(formula => Frozen.of(formula.fixed))
   Tableau { rows, formulas, values, held: List.filled_by(unknown_count, i => i) }
 }
 
@@ -94,7 +95,10 @@ pub fn solve(unknown_count: Size, formulas: [Formula]) -> List<Piece> {
     tableau.settle(start)
     unknowns = tableau.values[..unknown_count]
     is_unchanged = pieces.last() is some(last) and last.unknowns == unknowns
-    if not is_unchanged { pieces.push(Piece { start, unknowns }) }
+    if not is_unchanged {
+      pieces.push(Piece { start, unknowns, formulas: tableau.values[unknown_count..] })
+    }
+
     start = tableau.next_bend() else return pieces
   }
 }
@@ -168,7 +172,7 @@ fn Tableau.hold(edit self, position: Size) {
     if not each_row.weights.has(column) { continue }
     weight = each_row.weight(column)
     each_row.add_times(change, weight)
-    @values[index] = each_row.fixed
+    @values[index] = Frozen.of(each_row.fixed)
     moved.push((index, weight))
   }
 
@@ -180,7 +184,7 @@ fn Tableau.hold(edit self, position: Size) {
 
     if weight.is_zero() { continue }
     edit value = @values[@rows.size + at]
-    value = value.plus(change.fixed.times(weight))
+    value = Frozen.of(value.plus(change.fixed.times(weight)))
   }
 
   @held[column] = position
