@@ -116,6 +116,15 @@ pub fn make(river: River) -> Plan {
       and setting.is_just_above(needed)
   }
 
+  // Nor does it ask for a larger outlet than it has to.
+  claim if result.verdict is :outlet_too_small(needed, _) {
+    every segment in relation.trace_curve(river) {
+      every other: Ratio {
+        if segment.delivers(river.target, other) { needed.is_at_most(other) }
+      }
+    }
+  }
+
   claim if result.verdict is :river_too_small(named, _) { are_limits(named, river) }
 
   // The river is only blamed if no outlet would be large enough.
