@@ -6,7 +6,9 @@
 - **Does the wetland have a rank?** Decided: no. Users may take released water up to their entitlements, and the wetland gets what they leave. So the release is never too small because someone took what they were allowed to.
 - **May a senior rely on a junior's returned water?** Decided: yes. So where a junior's drain bypasses a loss and supplies a senior, that junior may be served ahead of someone ranked between them. The plan supposes that every user takes and returns just what it says.
 - **What limits a river whose dam can't release enough?** Decided: the dam's outlet is named whenever a larger release would deliver more. The river's stretches are named if no release at all would reach the target, so both may be.
-- **Must widening a named stretch be enough by itself?** Decided: no. It passes all that it ever can, but another stretch above or below it may become the limit as soon as it's widened.
+- **Must widening a named stretch be enough by itself?** Decided: no. It passes all that it ever can, but another stretch above or below it may become the limit as soon as it's widened, and users below it who are short get the extra water first.
+- **Should a full stretch be named if it's on a tributary, or on a drain that only users feed?** Decided: no, only those that stretches lead to from the dam. So a choked drain isn't named, even where widening it alone would reach the target.
+- **Is a fraction a usable release?** Decided: yes, where the rounded one wouldn't be safe. So a manager may be told to release 9/8 GL, or 602000000000/1199717289 ML/day. The alternative is a decimal with more places, which at a peak would deliver a hair less.
 
 ## Rules that must always hold
 1. Water released and flowing in equals water delivered, consumed and lost, exactly.
@@ -17,7 +19,7 @@
 6. A range is called useless exactly when a smaller release would deliver as much.
 
 ## Other rules
-- If several branches lead to the wetland, each one's limiting stretch is named. Of two full stretches in a row, only the lower is.
+- If several branches lead from the dam to the wetland, each one's limiting stretch is named. Of two full stretches in a row, only the lower is.
 - If the target can't be reached, the accounts are for the smallest release that delivers the most.
 - Water that runs past an `end` counts as lost. Apart from the delivery, a way out that gets no water has no row in the accounts.
 - Figures have two decimal places, or enough to show two digits of a small number.

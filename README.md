@@ -1,6 +1,6 @@
 # Enough Water for the Wetland
 
-Finds the smallest dam release that gets a wetland its target flow, through a branching river's losses, spills and ranked users. It prints the release, where all the water goes, the exact curve of release against arrival, and the ranges where extra water achieves nothing. If the target can't be reached, it names the limiting stretch. Flows are steady, so there's no travel time or storage.
+Finds the smallest dam release that gets a wetland its target flow, through a branching river's losses, spills and ranked users. It prints the release, where all the water goes, the exact curve of release against arrival, and the ranges where extra water achieves nothing. If the target can't be reached, it names the limiting stretch, and the dam's outlet if that holds water back. Flows are steady, so there's no travel time or storage.
 
     stet build
     tmp/main examples/marshes.river
@@ -46,9 +46,9 @@ All of this is about a run that gives an answer. If a check fails, the program s
 - Each branch, spill, loss and return is just the share that the river gives it. No user takes more than their entitlement, or water that isn't there.
 - The users are put in order of rank, and equal ranks stay in the order that they were read.
 - The release that's rounded for the first line is less than 0.01 above the exact one, and never below it. Rounding never takes it past the outlet's limit, or to a release that isn't enough.
-- By the curve that was traced, no smaller release would reach the target. The target is called unreachable only if nothing that the dam can release reaches it on that curve, and the river is blamed only if no release at all does. Tracing the curve is only tested.
-- A stretch that's named as a limit is blocked in the way that's said. One that's called full really fills at some release, and no release gets more through it. If the outlet is named, it's too small for the release that's said to be needed.
-- Adding, subtracting, multiplying, dividing and comparing fractions is exact.
+- By the curve that was traced, no smaller release would reach the target, whether the dam can make it or needs a larger outlet. The target is called unreachable only if nothing that the dam can release reaches it on that curve, and the river is blamed only if no release at all does. Tracing the curve is only tested.
+- A stretch that's named as a limit is blocked in the way that's said. One that's called full really fills at some release, though that may be more than the dam can make, and no release gets more through it. If the outlet alone is named, it's too small for the release that's said to be needed.
+- Adding, subtracting, multiplying, dividing and ordering fractions is exact. Keeping them in their lowest terms, which is how equal ones are recognized, is only tested.
 
 **Checked on every run,** with a proof that no answer skips the check, and that passing it means what's said here:
 - The ranks are honored: however else the release were shared, no user could get more unless someone more senior got less. This covers the accounts, and each release in the opening lines. It doesn't cover the rest of the printed curve.
@@ -60,10 +60,11 @@ All of this is about a run that gives an answer. If a check fails, the program s
 
 **Only tested:**
 - The curve, the useless ranges and the most that can arrive. They're compared with a separate slow model on random rivers of up to 7 places and 6 users, with their lines shuffled. The model never sees the program's reading of the description. On rivers of up to 16 places and 16 users, the check of the ranks is run all along the curve.
-- That no stretch is named needlessly: each is below the dam, and water that got past it would reach the wetland.
+- That no stretch is named needlessly: each is below the dam, and water that got past it would reach the wetland, once the users below had all that they're entitled to.
+- That the outlet is named beside the river's stretches just when a larger one would deliver more, and how much that is.
 - Reading the description, and printing the report. The proofs start from the river as it was read, and stop at the plan.
 
-A river of 100 stretches and 50 users takes about a second, of which the checks may be a quarter. One of 300 stretches and 150 users takes most of a minute, and 1,000 users on a short river take about 20 seconds.
+A river of 100 stretches and 50 users takes a fraction of a second. One of 300 stretches and 150 users takes about 7 seconds, and one of 50 stretches and 1,500 users about 15 seconds and 400 MB. Twice the users take four times as long and as much memory, and 1,000 stretches in a row take over two minutes.
 
 ## Where things are
 In src/, `statement` and `description` read a `river`. `relation` states it as a linear program, which `simplex` solves for every release at once. `curve` reads the result backward from the target, and `accounts` follows that release downstream. `ranks` checks those accounts by the `prices` of the water, and `limits` finds what holds a river back. `plan` puts those together, and `report` writes them out.
