@@ -79,6 +79,17 @@ fn value(sum: Sum, takes: [Ratio]) -> Ratio {
   total
 }
 
+// Whether the limit is more than met by any takes that are within their entitlements.
+fn is_idle(limit: Sum, users: [User]) -> Bool {
+  worst = List.filled_by(users.size, i => if limit[i].is_negative() {
+    users[i].entitlement
+  } else {
+    ratio.zero()
+  })
+
+  value(limit, worst).is_positive()
+}
+
 // The lower rank comes first, and of equal ranks the one who's listed first.
 fn is_senior(river: Sample, one: User, other: User) -> Bool {
   if one.rank != other.rank { return one.rank < other.rank }
@@ -115,7 +126,11 @@ pub fn outcome(sample: Sample, release: Ratio) -> Outcome {
   var takes = List<Ratio>()
   for user in 0..river.users.size {
     var own = copy limits
-    for junior in reverse user + 1..river.users.size { own = eliminate(own, junior) }
+    for junior in reverse user + 1..river.users.size {
+      own = eliminate(own, junior)
+      own.retain(limit => not is_idle(limit, river.users))
+    }
+
     ceilings = own.keys().filter(limit => limit[user].is_negative())
     most = ratio.least(ceilings.map(limit => value(limit, takes).over(limit[user].negated())))
     takes.push(most else panic("an entitlement is a ceiling"))

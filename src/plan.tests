@@ -135,3 +135,9 @@ test "a choke isn't named if it never fills, or if there's a way around it" {
     """)
     == "gorge full(40): 40 gives 25"
 }
+
+test "the model can manage a river with six users, three spills and many drains" {
+  sample = samples.draw(766_737)
+  found = make(sample.river())
+  expect model.outcome(sample, found.release).arrival == found.goal
+}
