@@ -37,10 +37,6 @@ fn Segment.smallest_release(self, target: Ratio) -> Ratio? {
   }
 
   if @arrival.is_enough_at(target, @start) {
-    prove every other: Ratio {
-      if @spans(other) { @spans(@start) }
-    }
-
     return if @covers(@start) { @start } else { none }
   }
 

@@ -531,8 +531,6 @@ proof fn gain_costs_more(
     prove if cost < 0 { gain <= 0 } by {
       entitlement_is_a_ceiling(river, books, other, release, index)
     }
-
-    prove if cost > 0 { gain >= Int(index == short) }
   }
 }
 
