@@ -10,6 +10,8 @@ The first line is the answer, and [examples/marshes.txt](examples/marshes.txt) h
 
     Release 3,860.93 ML/day from Burrendong to get 1,500 ML/day to Macquarie Marshes.
 
+A release in the opening lines is rounded up, so you can set it just as it's printed. It gets up to ten more decimal places where the usual ones would pass the outlet's limit or deliver too little. If even that won't do, as at the very tip of a peak, it's given as `about 44.44 ML/day (exactly 400/9)`, and only the fraction is sure to be enough. The accounts are for the exact release.
+
 All the arithmetic is in exact fractions, which `--exact` prints in place of rounded figures. The exit code is 0 if the target can be reached, 1 if it can't, 2 for bad input and 3 if the output couldn't be written.
 
 ## Describing a river

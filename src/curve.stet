@@ -30,6 +30,12 @@ pub fn segment_at(segments: [Segment], release: Ratio) -> read Segment {
     else panic("the segments cover every release that the dam can make")
 }
 
+pub fn is_enough(segments: [Segment], target: Ratio, release: Ratio) -> Bool {
+  claim result == any segment in segments { segment.delivers(target, release) }
+
+  segments.any(segment => segment.covers(release) and segment.arrival.is_enough_at(target, release))
+}
+
 fn Segment.smallest_release(self, target: Ratio) -> Ratio? {
   claim if result is some(found) { @delivers(target, found) }
   claim every other: Ratio {

@@ -20,7 +20,7 @@ pub data Plan {
   verdict: Verdict,
   goal: Ratio,  // the target, or else the most that can arrive
   release: Ratio,
-  setting: Ratio,  // the release, rounded up if that's safe
+  setting: Ratio,  // the release, rounded up to the first figure that's safe, if any is
   accounts: Accounts,
   segments: List<Segment>,  // up to the most that the dam can release
 }
@@ -56,16 +56,28 @@ fn accounts_that_meet(river: River, segments: [Segment], release: Ratio, goal: R
   found
 }
 
-// Rounds a release up, unless that would pass the outlet's limit or a peak in the curve.
+// The most decimal places that a release is rounded to.
+pub fn max_places(release: Ratio) -> Size { release.decimal_places() + 10 }
+
+// Rounds a release up, with as many more places as it takes not to pass the outlet's limit or a
+// peak in the curve. Accounts are slow on a large river, so only the chosen figure is followed down
+// it.
 fn setting_for(river: River, whole_curve: [Segment], release: Ratio, goal: Ratio) -> Ratio {
   proved require laws.is_enough(river, release, goal)
   claim laws.is_enough(river, result, goal) and result.is_just_above(release)
   claim if is_within_outlet(river, release) { is_within_outlet(river, result) }
 
-  rounded = release.rounded_up()
-  if rounded == release { return release }
-  if can_release(river, release) and not can_release(river, rounded) { return release }
-  if meets_goal(accounts_at(river, whole_curve, rounded), goal) { rounded } else { release }
+  for places in release.decimal_places()..=max_places(release) {
+    rounded = release.rounded_up(places)
+    if rounded == release { return release }
+    if can_release(river, release) and not can_release(river, rounded) { continue }
+    if curve.is_enough(whole_curve, goal, rounded) {
+      _ = accounts_that_meet(river, whole_curve, rounded, goal)
+      return rounded
+    }
+  }
+
+  release
 }
 
 // The river is flooded by any release from its curve's last bend on.

@@ -192,10 +192,10 @@ pub spec fn Ratio.is_just_above(self, other: Ratio) -> Bool {
   0 <= (@top() * other.bottom() - other.top() * @bottom()) * 100 < @bottom() * other.bottom()
 }
 
-pub fn Ratio.rounded_up(self) -> Ratio {
+pub fn Ratio.rounded_up(self, places: Size) -> Ratio {
+  require places >= 2
   claim result.is_just_above(self)
 
-  places = @decimal_places()
   found = @rounded(places, :ceiling)
   spec units = @in_units(places, :ceiling).value()
   spec per_one = power_of_ten(places).value()

@@ -42,6 +42,7 @@ test "rounding" {
   expect of(2469, 2).to_fixed(0) == "1235"
   expect of(1, 3).rounded(2, :ceiling) == of(34, 100)
   expect of(1, 4).rounded(2, :ceiling) == of(1, 4)
-  expect of(1, 3).rounded_up() == of(34, 100)
-  expect of(1, 3000).rounded_up() == of(34, 100_000)
+  expect of(1, 3).rounded_up(of(1, 3).decimal_places()) == of(34, 100)
+  expect of(1, 3000).rounded_up(of(1, 3000).decimal_places()) == of(34, 100_000)
+  expect of(1, 3).rounded_up(4) == of(3334, 10_000)
 }

@@ -48,10 +48,14 @@ fn Report.drops(self, drops: Nat) -> Text { @figure(@plan.accounts.in_units(drop
 // Writes a release for the manager to act on, which mustn't be rounded again. So its figure is only
 // used if it reads back as the very same number.
 fn Report.to_set(self, smallest: Ratio, setting: Ratio) -> Text {
-  value = if @precision is :exact { smallest } else { setting }
-  figure = @figure(value)
-  is_faithful = ratio.parse_decimal(figure.replace(",", "")) == value
-  if is_faithful { "{figure} {@river.unit}" } else { "{value} {@river.unit}" }
+  if @precision is :exact { return "{smallest} {@river.unit}" }
+
+  for places in setting.decimal_places()..=plan.max_places(smallest) {
+    figure = setting.to_fixed(places)
+    if ratio.parse_decimal(figure) == setting { return "{figure.with_commas()} {@river.unit}" }
+  }
+
+  "about {@rounded_down(smallest)} (exactly {smallest})"
 }
 
 fn Report.limit(self, limit: Limit) -> Text {

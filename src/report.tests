@@ -20,7 +20,36 @@ test "the release is rounded up, and never to nothing" {
 test "a release isn't rounded past the outlet's limit" {
   expect headline(
     "dam D: releases at most 1.112\nwetland W: needs 1\nstretch s: from D, to W, loses 10%"
-  ) == "Release 10/9 ML/day from D to get 1 ML/day to W."
+  ) == "Release 1.112 ML/day from D to get 1 ML/day to W."
+}
+
+test "a release gets up to ten more places, and then it's only given roughly" {
+  rest = "\nwetland W: needs 1000\nstretch s: from D, to W, loses 10%"
+  expect headline("dam D: releases at most 1111.111111111112" + rest)
+    == "Release 1,111.111111111112 ML/day from D to get 1,000 ML/day to W."
+  expect headline("dam D: releases at most 1111.1111111111112" + rest)
+    == "Release about 1,111.11 ML/day (exactly 10000/9) from D to get 1,000 ML/day to W."
+}
+
+test "a small release's ten more places are counted from its usual ones" {
+  rest = "\nunit GL\nwetland W: needs 0.005\nstretch s: from D, to W, loses 10%"
+  expect headline("dam D: releases at most 0.00555555555556" + rest)
+    == "Release 0.00555555555556 GL from D to get 0.005 GL to W."
+  expect headline("dam D: releases at most 0.005555555555556" + rest)
+    == "Release about 0.0055 GL (exactly 1/180) from D to get 0.005 GL to W."
+}
+
+test "that limit holds for a release that's a longer decimal too" {
+  rest = "\nwetland W: needs 2\nstretch s: from D, to W"
+  expect headline("dam D: releases at most 1.000000000001" + rest)
+    .ends_with("from a release of 1.000000000001 ML/day.")
+  expect headline("dam D: releases at most 1.0000000000001" + rest)
+    .ends_with("from a release of about 1.00 ML/day (exactly 10000000000001/10000000000000).")
+}
+
+test "a small release that's rounded up to a power of ten has that number's places" {
+  expect headline("dam D\nwetland W: needs 0.0999\nstretch s: from D, to W")
+    == "Release 0.10 ML/day from D to get 0.0999 ML/day to W."
 }
 
 // The arrival peaks at just the target, where the release is 13.332.
@@ -36,12 +65,12 @@ const peaked = """
   """
 
 test "a release isn't rounded past a peak" {
-  expect headline("dam D\n{peaked}") == "Release 3333/250 ML/day from D to get 3.333 ML/day to W."
+  expect headline("dam D\n{peaked}") == "Release 13.332 ML/day from D to get 3.333 ML/day to W."
 }
 
 test "nor is the release that a larger outlet would have to make" {
   expect headline("dam D: releases at most 5\n{peaked}").lines()[1]
-    == "Limiting stretch: the outlet of D passes at most 5 ML/day, and it would take 3333/250 ML/day."
+    == "Limiting stretch: the outlet of D passes at most 5 ML/day, and it would take 13.332 ML/day."
 }
 
 test "a near miss doesn't look like a hit" {
@@ -49,7 +78,7 @@ test "a near miss doesn't look like a hit" {
     == """
       The target of 100 ML/day at W can't be reached.
       Limiting stretch: the outlet of D passes at most 99.999 ML/day, and it would take 100.00 ML/day.
-      The most that can arrive is 99.99 ML/day, from a release of 99999/1000 ML/day.
+      The most that can arrive is 99.99 ML/day, from a release of 99.999 ML/day.
       """
 }
 
@@ -137,13 +166,22 @@ fn printed_fraction(row: Str) -> Ratio { number(row.cut_last(' ').1 else "") }
 
 fn number_after(text: Str, words: Str) -> Ratio? { number((try text.cut_text(words).1).cut(' ').0) }
 
+// Reads the release after these words. If it's only given roughly, that's the fraction.
+fn release_after(text: Str, words: Str) -> Ratio? {
+  rest = try text.cut_text(words).1
+  if rest.starts_with("about ") { return number((try rest.cut_text("(exactly ").1).cut(')').0) }
+
+  expect not rest.cut(' ').0.contains("/")
+  number_after(text, words)
+}
+
 // Reads the figures as the manager would, and tries them on the model.
 fn expect_safe_headline(sample: samples.Sample) {
   text = headline(sample.text)
   is_refused = text.contains("can't be reached")
   expect is_refused == text.contains("\nLimiting stretch: ")
 
-  printed = number_after(text, if is_refused { "from a release of " } else { "Release " })
+  printed = release_after(text, if is_refused { "from a release of " } else { "Release " })
   expect (printed is none) == text.starts_with("No release is needed")
   release = printed else ratio.zero()
   promised = number_after(text, "The most that can arrive is ") else sample.target
@@ -151,7 +189,7 @@ fn expect_safe_headline(sample: samples.Sample) {
   expect sample.allows(release)
   expect not model.outcome(sample, release).arrival.is_below(promised)
 
-  if number_after(text, "it would take ") is some(needed) {
+  if release_after(text, "it would take ") is some(needed) {
     expect not sample.allows(needed)
     expect not model.outcome(sample, needed).arrival.is_below(sample.target)
   }
