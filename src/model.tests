@@ -143,3 +143,29 @@ pub fn outcome(sample: Sample, release: Ratio) -> Outcome {
     arrival: arrival else panic("there's always a supposition"),
   }
 }
+
+// Two, or enough to show two digits of a small number.
+fn usual_places(value: Ratio) -> Size {
+  var places = 2, shifted = value.times(ratio.whole(100))
+  while shifted.is_positive() and shifted.is_below(ratio.whole(10)) {
+    places += 1
+    shifted = shifted.times(ratio.whole(10))
+  }
+
+  places
+}
+
+// Writes a release as the opening lines should, given the smallest that delivers what's promised.
+pub fn release_to_set(sample: Sample, smallest: Ratio, promised: Ratio) -> Text {
+  usual = usual_places(smallest)
+  for extra in 0..=10 {
+    figure = smallest.rounded(usual + extra, :ceiling)
+    if sample.allows(figure) and not outcome(sample, figure).arrival.is_below(promised) {
+      places = if extra == 0 { usual_places(figure) } else { usual + extra }
+      return "{figure.to_fixed(places).with_commas()} ML/day"
+    }
+  }
+
+  roughly = smallest.rounded(usual, :floor).to_fixed(usual).with_commas()
+  "about {roughly} ML/day (exactly {smallest})"
+}

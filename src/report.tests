@@ -209,6 +209,61 @@ test "that holds with an outlet that's only just large enough, or only just too 
   }
 }
 
+// Takes the smallest releases from the exact report, and has the model round them.
+fn expect_first_safe_figures(sample: samples.Sample) {
+  (text, exact) = (headline(sample.text), sections(sample.text)[0])
+  if number_after(exact, "Release ") is some(release) {
+    expect text.starts_with("Release {model.release_to_set(sample, release, sample.target)} from ")
+  }
+
+  if number_after(exact, "it would take ") is some(needed) {
+    figure = model.release_to_set(sample.with_outlet(none), needed, sample.target)
+    expect text.contains("it would take {figure}.\n")
+  }
+
+  if number_after(exact, "from a release of ") is some(closest) {
+    figure = model.release_to_set(sample, closest, model.outcome(sample, closest).arrival)
+    expect text.ends_with("from a release of {figure}.")
+  }
+}
+
+// From a few places, to more than any figure gets.
+type Places = Size where 2 <= it <= 16
+
+test "each release is the first safe figure, however close it is to the outlet's limit" (
+  seed: u32,
+  places: Places,
+) {
+  set_time_limit(120s)
+  sample = samples.draw(seed)
+  expect_first_safe_figures(sample)
+
+  release = plan.make(sample.with_outlet(none).river()).release
+  for rounding in [Round.floor, :ceiling] {
+    expect_first_safe_figures(sample.with_outlet(release.rounded(places, rounding)))
+  }
+}
+
+test "each release is the first safe figure, however close it is to a peak" (
+  seed: u32,
+  is_choked: Bool,
+  places: Places,
+) {
+  set_time_limit(120s)
+  peaked_river = samples.draw_peaked(seed, is_choked)
+  peak = peaked_river.target
+  tip = plan.make(peaked_river.river()).release
+  hair = peak.over(ratio.whole(10.pow(places))).rounded(20, :ceiling)
+  outlets: List<Ratio?> = [none, tip.rounded(places, :floor), tip.rounded(places, :ceiling)]
+  for target in [peak.minus(hair), peak, peak.plus(hair)] {
+    for outlet in outlets {
+      sample = peaked_river.with_target(target).with_outlet(outlet)
+      expect_first_safe_figures(sample)
+      expect_safe_headline(sample)
+    }
+  }
+}
+
 test "the outlet is named just if it keeps water from a wetland that's short" (seed: u32) {
   set_time_limit(120s)
   unlimited = samples.draw(seed).with_outlet(none)

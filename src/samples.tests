@@ -72,7 +72,7 @@ fn Sample.add_user(edit self, edit rng: random.Rng) {
   })
 }
 
-fn decimal(value: Ratio) -> Text { value.to_fixed(6).without_trailing_zeros() }
+fn decimal(value: Ratio) -> Text { value.to_fixed(20).without_trailing_zeros() }
 fn percent(share: Ratio) -> Text { "{decimal(share.times(ratio.whole(100)))}%" }
 
 fn dam_line(max_release: Ratio?) -> Text {
@@ -174,6 +174,51 @@ pub fn draw(seed: u32, max_places: Size = 7, max_users: Size = 6) -> Sample {
 
 pub fn Sample.with_outlet(self, max_release: Ratio?) -> Sample {
   Sample { ..self, max_release, text: @text.replace(dam_line(@max_release), dam_line(max_release)) }
+}
+
+pub fn Sample.with_target(self, target: Ratio) -> Sample {
+  text = @text.replace("needs {decimal(@target)}", "needs {decimal(target)}")
+  Sample { ..self, target, text }
+}
+
+fn Sample.add_stretch(edit self, from: Place, to: Place, share: Ratio, loss: Ratio = ratio.zero()) {
+  @stretches.push(Stretch { name: "S{@stretches.size}", from, to, share, spill: none, loss })
+}
+
+fn consumer(name: Str, at: Place, rank: Int, entitlement: Ratio) -> User {
+  User { name, at, rank, entitlement, returned: ratio.zero(), returns_to: at }
+}
+
+// `draw` seldom makes an arrival that peaks, so this always does, and the target is the peak's tip.
+//
+// A town needs both branches of a fork at first, so the wetland gets a share of the farm's branch.
+// As the town's own branch grows, the farm drains the other. If that one is choked, the arrival
+// never recovers.
+pub fn draw_peaked(seed: u32, is_choked: Bool) -> Sample {
+  var rng = random.new(seed)
+  (dam, fork, farm, town, wetland) = (0, 1, 2, 3, 4)
+  shares: List<Text> = ["0.125", "0.2", "0.35", "0.5", "0.75"]
+  peak_at_fork = pick(edit rng, ["0.004", "0.9", "7.777", "13.332", "40", "2345.67"])
+  to_farm = pick(edit rng, shares)
+  to_wetland = pick(edit rng, shares)
+  peak = peak_at_fork.times(to_farm).times(to_wetland)
+
+  var sample = Sample { place_count: 5, max_release: none, target: peak }
+  sample.add_stretch(dam, fork, ratio.one(), loss: pick(edit rng, ["0", "0.1", "0.2", "0.3"]))
+  sample.add_stretch(fork, farm, to_farm)
+  sample.add_stretch(fork, town, ratio.one().minus(to_farm))
+  sample.add_stretch(farm, wetland, to_wetland)
+  sample.add_stretch(farm, town, ratio.one().minus(to_wetland))
+  if is_choked {
+    sample.stretches[1].spill = Spill { share: ratio.one(), threshold: peak_at_fork }
+  }
+
+  sample.users = [
+    consumer("Town", at: town, rank: 1, entitlement: peak_at_fork.minus(peak)),
+    consumer("Farm", at: farm, rank: 2, entitlement: peak_at_fork.times(ratio.whole(10))),
+  ]
+  sample.text = sample.describe(edit rng)
+  sample
 }
 
 pub fn random_description(seed: u32) -> Text { draw(seed).text }
