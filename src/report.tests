@@ -284,6 +284,33 @@ test "the outlet is named just if it keeps water from a wetland that's short" (s
   }
 }
 
+// The river can deliver this much with a large enough outlet, but no more. So it's asked for more,
+// from a dam that can't release anything.
+fn expect_true_promise(sample: samples.Sample, most: Ratio) {
+  shut = sample.with_target(most.rounded(0, :floor).plus(ratio.one())).with_outlet(ratio.zero())
+  promised = number_after(headline(shut.text), "a larger one could deliver ")
+  expect (promised is not none) == model.outcome(shut, ratio.zero()).arrival.is_below(most)
+  if promised is some(figure) {
+    expect not most.is_below(figure)
+    expect most.minus(figure).times(ratio.whole(100)).is_below(ratio.one())
+  }
+}
+
+test "a larger outlet is said to deliver the most that can arrive, and never more" (seed: u32) {
+  set_time_limit(120s)
+  sample = samples.draw(seed).with_outlet(none).with_target(ratio.whole(1000))
+  best = plan.make(sample.river())
+  if best.verdict is :reached { return }
+  expect_true_promise(sample, most: model.outcome(sample, best.release).arrival)
+}
+
+test "that holds where the arrival peaks and then falls for good" (seed: u32) {
+  set_time_limit(120s)
+  sample = samples.draw_peaked(seed, is_choked: true)
+  expect model.outcome(sample, ratio.whole(1_000_000_000)).arrival.is_zero()
+  expect_true_promise(sample, most: sample.target)
+}
+
 test "the printed accounts add up exactly" (seed: u32) {
   var sum = ratio.zero(), totals = List<Ratio>()
   for row in sections(samples.random_description(seed))[1].lines()[1..] {
