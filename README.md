@@ -40,6 +40,11 @@ Write one thing on each line, in any order. A line that begins with # is a comme
 
 Rank 1 is the most senior, and ranks hold along the whole river. The most senior user gets all that any way of sharing could give them, then the next, and so on, and the wetland gets what's left. Equal ranks are served in the order they're listed. Where branches join again, more release can mean less arrival, and the curve shows that too.
 
+## If the target can't be reached
+Widening a stretch that's named needn't be enough. Another stretch may then become the limit, and users below it who are short get the extra water first. So change the description and run it again.
+
+Only the dam's outlet, and the stretches that lead down from the dam, are named. A choked tributary, or a choked drain that only users feed, isn't named even if widening it would reach the target. Look for what it spills under "Where the water goes".
+
 ## How sure it is
 All of this is about a run that gives an answer. If a check fails, the program stops with a panic and prints none. That no valid river makes it do so is only tested.
 

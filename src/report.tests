@@ -155,6 +155,27 @@ test "all of the curve may be useful, or none of it" {
     """
 }
 
+test "a choked tributary or drain isn't named, but the accounts show what it spills" {
+  report = sections("""
+    dam D
+    wetland W: needs 20
+    stretch main: from D, to W, spills 100% above 10
+    inflow rain: at Hills, brings 50
+    stretch creek: from Hills, to W, spills 100% above 2
+    user farm: at D, rank 1, takes up to 60, returns 50% to Sump
+    stretch drain: from Sump, to W, spills 100% above 3
+    """)
+  expect report[0] == """
+    The target of 20 ML/day at W can't be reached.
+    Limiting stretch: main, from D to W, spills everything above 10 ML/day.
+    The most that can arrive is 15 ML/day, from a release of 70 ML/day.
+    """
+
+  spills = report[1].lines().filter(row => row.contains("Spilled"))
+  expect spills.map(row => row.words().list().join(" ")).sorted()
+    == ["Spilled from creek 48", "Spilled from drain 27"]
+}
+
 fn number(figure: Str) -> Ratio {
   digits = figure.replace(",", "")
   (top, bottom) = digits.cut('/')
