@@ -111,11 +111,28 @@ pub fn up_to(segments: [Segment], most: Ratio) -> List<Segment> {
 
 // The curve has to end or level off.
 pub fn highest_arrival(segments: [Segment]) -> Ratio {
+  claim every segment in segments {
+    if segment.end is some(end) { segment.arrival.stays_within(result, end) }
+  }
+
   var highest = segments[0].arrival.at(segments[0].start)
-  for segment in segments {
-    if segment.end is some(end) and highest.is_below(segment.arrival.at(end)) {
-      highest = segment.arrival.at(end)
+  for index, segment in segments {
+    invariant every done in segments[..index] {
+      if done.end is some(end) { done.arrival.stays_within(highest, end) }
     }
+
+    end = segment.end else continue
+    arrival = segment.arrival.at(end)
+    prove every done in segments[..=index] {
+      if done.end is some(bend) {
+        done.arrival.stays_within(if highest.is_at_most(arrival) { arrival } else { highest }, bend)
+      }
+    } by {
+      if done.end is some(bend) { line.stays_within_more(done.arrival, bend, highest, arrival) }
+      line.stays_within_more(segment.arrival, end, arrival, highest)
+    }
+
+    if highest.is_below(arrival) { highest = arrival }
   }
 
   highest

@@ -23,6 +23,16 @@ pub spec fn Line.reaches(self, value: Ratio, release: Ratio) -> Bool {
   value.top() * @bottom_at(release) <= @top_at(release) * value.bottom()
 }
 
+pub spec fn Line.stays_within(self, value: Ratio, release: Ratio) -> Bool {
+  @top_at(release) * value.bottom() <= value.top() * @bottom_at(release)
+}
+
+pub proof fn stays_within_more(line: Line, release: Ratio, low: Ratio, high: Ratio) {
+  claim if line.stays_within(low, release) and low.is_at_most(high) {
+    line.stays_within(high, release)
+  }
+}
+
 pub fn Line.at(self, release: Ratio) -> Ratio {
   claim result.equals(@top_at(release), @bottom_at(release))
 

@@ -56,6 +56,18 @@ fn accounts_that_meet(river: River, segments: [Segment], release: Ratio, goal: R
   found
 }
 
+// The figure delivers the goal by the curve, and the dam can make it if it can make the release.
+spec fn is_safe(
+  river: River,
+  segments: [Segment],
+  release: Ratio,
+  goal: Ratio,
+  figure: Ratio,
+) -> Bool {
+  (is_within_outlet(river, figure) or not is_within_outlet(river, release))
+    and any segment in segments { segment.delivers(goal, figure) }
+}
+
 // The most decimal places that a release is rounded to.
 pub fn max_places(release: Ratio) -> Size { release.decimal_places() + 10 }
 
@@ -66,6 +78,13 @@ fn setting_for(river: River, whole_curve: [Segment], release: Ratio, goal: Ratio
   proved require laws.is_enough(river, release, goal)
   claim laws.is_enough(river, result, goal) and result.is_just_above(release)
   claim if is_within_outlet(river, release) { is_within_outlet(river, result) }
+
+  // If any figure is safe, the answer is a figure with no more places than that one.
+  claim every places in release.decimal_places()..=release.decimal_places() + 10 {
+    if is_safe(river, whole_curve, release, goal, release.rounded_up(places)) {
+      any fewer in release.decimal_places()..=places { result == release.rounded_up(fewer) }
+    }
+  }
 
   for places in release.decimal_places()..=max_places(release) {
     rounded = release.rounded_up(places)
@@ -143,6 +162,13 @@ pub fn make(river: River) -> Plan {
   claim if result.verdict is :river_too_small(_, _) {
     every segment in relation.trace_curve(river) {
       every other: Ratio { not segment.delivers(river.target, other) }
+    }
+  }
+
+  // The capacity is at least what arrives at each bend, even if the curve falls after it.
+  claim if result.verdict is :river_too_small(_, capacity) {
+    every segment in relation.trace_curve(river) {
+      if segment.end is some(end) { segment.arrival.stays_within(capacity, end) }
     }
   }
 
