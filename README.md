@@ -52,25 +52,25 @@ All of this is about a run that gives an answer. If a check fails, the program s
 - The accounts balance exactly, in all and at each place. Each user, stretch and inflow is in them just once.
 - Each branch, spill, loss and return is just the share that the river gives it. No user takes more than their entitlement, or water that isn't there.
 - The users are put in order of rank, and equal ranks stay in the order that they were read.
-- Each release that's rounded for the opening lines is less than 0.01 above the exact one, and never below it. Rounding never takes it to a release that isn't enough, or past the outlet's limit if it was within it.
+- Each release that's rounded up for the opening lines is less than 0.01 above the exact one, and never below it. Rounding never takes it to a release that isn't enough, or past the outlet's limit if it was within it.
 - Rounding a release passes over no figure that's safe by the curve, from the usual places up to ten more. That the opening lines then show that figure is only tested.
 - By the curve that was traced, no smaller release would reach the target, whether the dam can make it or needs a larger outlet. The target is called unreachable only if nothing that the dam can release reaches it on that curve, and the river is blamed only if no release at all does. Tracing the curve is only tested.
 - A stretch that's named as a limit is blocked in the way that's said. One that's called full really fills at some release, though that may be more than the dam can make, and no release gets more through it. If the outlet alone is named, it's too small for the release that's said to be needed.
 - Adding, subtracting, multiplying, dividing and ordering fractions is exact. Keeping them in their lowest terms, which is how equal ones are recognized, is only tested.
 
 **Checked on every run,** with a proof that no answer skips the check, and that passing it means what's said here:
-- The ranks are honored: however else the release were shared, no user could get more unless someone more senior got less. This covers the accounts, and each release in the opening lines. It doesn't cover the rest of the printed curve.
+- The ranks are honored: however else the release were shared, no user could get more unless someone more senior got less. This covers the accounts, and each release in the opening lines. It doesn't cover the figure after "about", or the rest of the printed curve.
 - Each of those releases, followed down the river apart from the curve, delivers what's promised.
 - Water counts as lost past an end only where no stretch leads on.
 - If the river is too small, at least one stretch is named, and every chain of stretches from the dam to the wetland has one of them.
 
-**Checked on every run,** with no such proof: the curve and the accounts agree on each take and on the arrival, and a rounded release is printed only if its figure reads back as the same number.
+**Checked on every run,** with no such proof: the curve and the accounts agree on each take and on the arrival, and a release is printed without "about" only if it's exact, or its figure reads back as the very number that was checked.
 
 **Only tested:**
 - The curve, the useless ranges and the most that can arrive. They're compared with a separate slow model on random rivers of up to 7 places and 6 users, with their lines shuffled. The model never sees the program's reading of the description. On rivers of up to 16 places and 16 users, the check of the ranks is run all along the curve.
 - That no stretch is named needlessly: each is below the dam, and water that got past it would reach the wetland, once the users below had all that they're entitled to.
 - That the outlet is named beside the river's stretches just when a larger one would deliver more, and that it never promises more than can arrive. The rivers include some whose arrival peaks and then falls for good. All that's proved is that the amount, before it's rounded down, is at least what arrives at each bend of the curve.
-- That each release in the opening lines is the first safe figure, or is given as "about" just when there's none. They're compared with the model's, with outlets and targets that are as little as 16 decimal places from a limit or a peak.
+- That each release in the opening lines is the first safe figure, or is given as "about" just when there's none. They're compared with the model's, also where the outlet is a hair from the release, or the target from a peak.
 - Reading the description, and printing the report. The proofs start from the river as it was read, and stop at the plan.
 
 A river of 100 stretches and 50 users takes a fraction of a second. One of 300 stretches and 150 users takes about 7 seconds, and one of 50 stretches and 1,500 users about 15 seconds and 400 MB. Twice the users take four times as long and as much memory, and 1,000 stretches in a row take over two minutes.
