@@ -5,6 +5,14 @@ import ./ratio
 import ./river { Amount, Inflow, Place, River, Share, Spill, Stretch, User }
 import ./statement { Mistake, Statement, mistake }
 
+// A licence as its line gives it. Its cover depends on the target and on the other licences.
+type Licence {
+  name: Text,
+  rank: Int,
+  protects: Amount?,
+  position: Size,  // how many users and licences have earlier lines
+}
+
 // What the lines have said so far.
 type Draft {
   unit: Text? = none,
@@ -18,6 +26,7 @@ type Draft {
   unshared: List<Size> = [],  // the stretches that don't say what they carry
   inflows: List<Inflow> = [],
   users: List<User> = [],
+  licences: List<Licence> = [],
 }
 
 pub fn read(text: Str) -> River {
@@ -27,6 +36,7 @@ pub fn read(text: Str) -> River {
   }
 
   draft.settle_shares()
+  draft.settle_licences()
   described = draft.finish()
   check_dam_and_wetland(described)
   check_places(described, draft.ends)
@@ -62,8 +72,9 @@ fn Draft.add_line(edit self, text: Str) {
     "stretch" => @add_stretch(edit line)
     "inflow" => @add_inflow(edit line)
     "user" => @add_user(edit line)
+    "licence" => @add_licence(edit line)
     else => fail mistake(
-      "expected unit, dam, wetland, stretch, end, inflow or user, not \"{line.keyword}\""
+      "expected unit, dam, wetland, stretch, end, inflow, user or licence, not \"{line.keyword}\""
     )
   }
 
@@ -106,6 +117,43 @@ fn Draft.add_user(edit self, edit line: Statement) {
   returned = statement.percentage(share)
   returns_to = if destination is some(name) { @place(name) } else { at }
   @users.push(User { name: line.name, at, rank, entitlement, returned, returns_to })
+}
+
+fn Draft.add_licence(edit self, edit line: Statement) {
+  rank = statement.rank(line.required("rank"))
+  protects = line.optional("protects").map(text => statement.amount(text))
+  position = @users.size + @licences.size
+  @licences.push(Licence { name: line.name, rank, protects, position })
+}
+
+// Returns each licence's cover, by its position. The most senior has first call on the target.
+fn covers(licences: [Licence], target: Amount) -> Map<Size, Amount> {
+  var found = Map<Size, Amount>(), uncovered = copy target
+  for licence in licences.sorted_by(each => each.rank) {
+    protected = licence.protects else target
+    cover = if protected.is_below(uncovered) { protected } else { uncovered }
+    found[licence.position] = cover
+    uncovered = uncovered.minus(cover)
+  }
+
+  found
+}
+
+// Puts the licences among the users, in the order of their lines.
+fn Draft.settle_licences(edit self) {
+  (wetland, target) = @wetland else return  // `finish` refuses this.
+  covered = covers(@licences, target)
+  for licence in @licences {
+    @users.insert(licence.position, User {
+      name: licence.name,
+      at: wetland,
+      rank: licence.rank,
+      entitlement: covered[licence.position],
+      returned: ratio.one(),
+      returns_to: wetland,
+      is_licence: true,
+    })
+  }
 }
 
 // Gives each stretch that didn't name its share whatever the others from that place leave.
@@ -186,7 +234,7 @@ fn check_dam_and_wetland(river: River) {
   }
 
   if river.stretches.any(stretch => stretch.from == river.wetland)
-      or river.users.any(user => user.at == river.wetland) {
+      or river.users.any(user => user.at == river.wetland and not user.is_licence) {
     fail mistake("the wetland keeps what reaches it, so no stretch or user can draw from it")
   }
 

@@ -47,7 +47,7 @@ test "a mistake in a line is reported with its number" {
   expect complaint("stretch s: from D, to W, spills 5%")
     == "line 1: expected a spill such as \"spills 60% above 1200\""
   expect complaint("weir A")
-    == "line 1: expected unit, dam, wetland, stretch, end, inflow or user, not \"weir\""
+    == "line 1: expected unit, dam, wetland, stretch, end, inflow, user or licence, not \"weir\""
 }
 
 test "there has to be a dam and a wetland" {
@@ -144,4 +144,54 @@ test "a no-break space is a space" {
   expect complaint(simple + user + user.replace("o t", "o{gap}t"))
     == "line 5: user Dubbo town is listed twice"
   expect read(marshes.replace(" ", gap)) == read(marshes)
+}
+
+// Returns the users and the licences in their order, each with its entitlement or its cover.
+fn ranked(lines: Str) -> List<Text> {
+  found = read("{lines}\ndam D\nwetland W: needs 100\nstretch s: from D, to W")
+  found.users.map(user => "{user.name} {user.entitlement}")
+}
+
+test "licences and users stand in one order, and equal ranks stay as they're listed" {
+  expect ranked("""
+    licence a: rank 10, protects 1
+    user b: at D, rank 2, takes up to 2
+    licence c: rank 2, protects 3
+    user d: at D, rank 2, takes up to 4
+    licence e: protects 5, rank 1
+    user f: at D, rank 10, takes up to 6
+    """)
+    == ["e 5", "b 2", "c 3", "d 4", "a 1", "f 6"]
+}
+
+test "a licence covers what it protects, as far as its seniors leave any of the target" {
+  expect ranked("licence a: rank 1") == ["a 100"]
+  expect ranked("licence a: rank 1, protects 500") == ["a 100"]
+  expect ranked("licence a: rank 1, protects 0\nlicence b: rank 1") == ["a 0", "b 100"]
+  expect ranked("""
+    licence c: rank 2, protects 70
+    licence d: rank 2, protects 5
+    licence a: rank 1, protects 40.5
+    """)
+    == ["a 81/2", "c 119/2", "d 0"]
+}
+
+test "a bad licence is refused like any other line" {
+  expect complaint(simple + "licence l") == "line 4: this licence needs \"rank …\""
+  expect complaint(simple + "licence l: rank 0")
+    == "line 4: expected a rank such as 1 or 2, not \"0\""
+  expect complaint(simple + "licence l: rank 1, protects 5%")
+    == "line 4: expected an amount such as 1500 or 2.5, not \"5%\""
+  expect complaint(simple + "licence l: rank 1, at W")
+    == "line 4: \"at W\" isn't something that this licence can have"
+  expect complaint(simple + "licence l: rank 1\nlicence L: rank 2")
+    == "line 5: licence L is listed twice"
+  expect complaint("dam D\nlicence l: rank 1") == "there's no wetland"
+}
+
+test "a licence may have a user's name, but doesn't let a user draw from the wetland" {
+  licensed = simple + "licence l: rank 1\n"
+  expect complaint(licensed + "user l: at D, rank 1, takes up to 1") == "accepted"
+  expect complaint(licensed + "user u: at W, rank 1, takes up to 1, returns 100%")
+    == "the wetland keeps what reaches it, so no stretch or user can draw from it"
 }

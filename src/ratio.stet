@@ -107,7 +107,7 @@ pub fn common_denominator(values: [Ratio]) -> Nat {
 pub fn Ratio.negated(self) -> Ratio {
   claim result.top() == -@top() and result.bottom() == @bottom()
 
-  Ratio { numerator: @numerator.neg(), denominator: @denominator }
+  Ratio { numerator: @numerator.neg(), denominator: copy @denominator }
 }
 
 pub fn Ratio.plus(self, other: Ratio) -> Ratio {

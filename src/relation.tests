@@ -90,6 +90,25 @@ test "more release can mean less arrival" {
     == ["0: [0, 0] 0", "40: [30, 0] 10", "60: [30, 30] 0", "200: [30, 100] 0"]
 }
 
+test "a junior leaves water for a licence, and for the loss on the way" {
+  expect bends("""
+    stretch a: from D, to W, loses 50%
+    user junior: at D, rank 3, takes up to 30
+    licence reserve: rank 2
+    user senior: at D, rank 1, takes up to 10
+    """)
+    == ["0: [0, 0, 0] 0", "10: [10, 0, 0] 0", "12: [10, 1, 0] 1", "42: [10, 1, 30] 1"]
+}
+
+test "a licence that's short doesn't hold back water that could never reach it" {
+  expect bends("""
+    stretch a: from D, to W, spills 100% above 0.5
+    licence reserve: rank 1
+    user junior: at D, rank 2, takes up to 30
+    """)
+    == ["0: [0, 0] 0", "1/2: [1/2, 0] 1/2", "61/2: [1/2, 30] 1/2"]
+}
+
 // Returns the segment's ends, and a release between them. An endless one is tried far out.
 fn probes(segment: Segment) -> List<Ratio> {
   end = segment.end else segment.start.plus(ratio.whole(1_000_000))

@@ -152,11 +152,12 @@ fn Report.balance(self) -> Text {
 }
 
 fn Report.users(self) -> Text {
-  if @river.users.is_empty() { return "" }
+  if @river.users.all(user => user.is_licence) { return "" }
 
   var rows: List<List<Text>> = [["Rank", "User", "Entitlement", "Takes", "Returns"]]
   for use in @plan.accounts.uses {
     user = @river.users[use.user]
+    if user.is_licence { continue }
     rows.push([
       "{user.rank}",
       user.name,
@@ -182,7 +183,7 @@ fn Report.growing_demands(self, segments: [Size]) -> List<Text> {
   for index in segments {
     segment = @plan.segments[index]
     for at, user in @river.users {
-      if segment.takes[at].slope.is_positive() { users.add(user.name) }
+      if segment.takes[at].slope.is_positive() and not user.is_licence { users.add(user.name) }
     }
 
     for stretch in segment.spilling { stretches.add(@river.stretches[stretch].name) }

@@ -390,3 +390,14 @@ test "a printed range is useless by the model, and the releases beside it aren't
     }
   }
 }
+
+test "a licence isn't listed or named as a user" {
+  start = "dam D\nwetland W: needs 8\nstretch s: from D, to W\nlicence reserve: rank 1"
+  expect rows_of(sections(start), "Users") == []
+
+  report = sections("{start}\nuser farm: at D, rank 2, takes up to 5")
+  expect rows_of(report, "Users") == [["2", "farm", "5", "0", "0"]]
+  expect not report[1].contains("reserve")
+  expect rows_of(report, "Release and arrival").map(row => row.join(" "))
+    == ["0 to 8 0 to 8 100%", "8 to 13 8 0% taken by farm", "13 and up 8 and up 100%"]
+}

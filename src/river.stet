@@ -23,6 +23,9 @@ pub data Stretch {
 pub data Inflow { name: Text, at: Place, amount: Amount }
 
 // Water that's returned to the user's own place comes back below everyone who draws there.
+//
+// A licence is served in the same way as a user, and in the same order. It draws at the wetland, is
+// entitled to its cover, and returns all that it gets. So it has a call on water, but uses none.
 pub data User {
   name: Text,
   at: Place,
@@ -30,6 +33,7 @@ pub data User {
   entitlement: Amount,
   returned: Share,
   returns_to: Place,
+  is_licence: Bool = false,
 }
 
 pub data River {
@@ -42,7 +46,7 @@ pub data River {
   target: Amount,
   stretches: List<Stretch>,
   inflows: List<Inflow>,
-  users: List<User>,  // The most senior is first.
+  users: List<User>,  // and the licences among them. The most senior is first.
 }
   where is_in_rank_order(users),
     lists_each_place_once(flow_order, places.size),
@@ -50,7 +54,12 @@ pub data River {
     every user in users {
       user.at < places.size
         and (user.returns_to == user.at or is_upstream(flow_order, user.at, user.returns_to))
-    }
+    },
+    every user in users { not user.is_licence or leaves_all_at(user, wetland) }
+
+fn leaves_all_at(user: User, place: Place) -> Bool {
+  user.at == place and user.returns_to == place and user.returned == ratio.one()
+}
 
 fn is_in_rank_order(users: [User]) -> Bool {
   every at in 1..users.size { users[at - 1].rank <= users[at].rank }
