@@ -61,7 +61,7 @@ test "each branch that leads from the dam to the wetland has its limit, and no o
 
 test "the model agrees that the release is enough, and that no smaller one is" (seed: u32) {
   set_time_limit(120s)
-  sample = samples.draw(seed)
+  sample = each(samples.draw(seed), samples.draw_licensed(seed))
   found = make(sample.river())
   arrival = model.outcome(sample, found.release).arrival
   expect arrival == found.accounts.in_units(found.accounts.delivered)
@@ -88,7 +88,8 @@ test "the model agrees that the release is enough, and that no smaller one is" (
 test "the limits cut the wetland off from the dam, and a flood gets no more through them" (
   seed: u32,
 ) {
-  sample = River { ..samples.random_river(seed), target: ratio.whole(1000) }
+  drawn = each(samples.draw(seed), samples.draw_licensed(seed))
+  sample = drawn.with_target(ratio.whole(1000)).river()
   :river_too_small(named, _) = make(sample).verdict else return
   names = named.map(limit => sample.stretches[limit.stretch].name)
   cut = River {
@@ -109,7 +110,8 @@ test "the limits cut the wetland off from the dam, and a flood gets no more thro
 }
 
 test "more water would reach the wetland if it got past a named stretch" (seed: u32) {
-  sample = River { ..samples.random_river(seed), target: ratio.whole(1000) }
+  drawn = each(samples.draw(seed), samples.draw_licensed(seed))
+  sample = drawn.with_target(ratio.whole(1000)).river()
   :river_too_small(named, _) = make(sample).verdict else return
   release = ratio.whole(1_000_000_000)
   flood = accounts_at(sample, relation.trace_curve(sample), release)
@@ -140,4 +142,12 @@ test "the model can manage a river with six users, three spills and many drains"
   sample = samples.draw(766_737)
   found = make(sample.river())
   expect model.outcome(sample, found.release).arrival == found.goal
+}
+
+test "the model can manage tangled rivers with licences" {
+  seed: u32 = each(1_347_101_693, 3_195_256_263, 713_219_470)
+  sample = each(samples.draw(seed).with_licences(seed), samples.draw_licensed(seed))
+  for segment in relation.trace_curve(sample.river()) {
+    expect model.outcome(sample, segment.start).arrival == segment.arrival.at(segment.start)
+  }
 }

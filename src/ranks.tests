@@ -44,10 +44,21 @@ test "a junior whose drain supplies a senior has to take their water" {
   expect not accepts(lines, 10, [1, 2])
 }
 
+test "a junior may only take what a licence doesn't need, and isn't held back for more" {
+  lines = """
+    stretch a: from D, to W, loses 50%
+    licence reserve: rank 1
+    user junior: at D, rank 2, takes up to 30
+    """
+  expect accepts(lines, 10, [1, 8])
+  expect not accepts(lines, 10, each([1, 10], [1, 7], [0, 8]))
+}
+
 // These rivers are too large for the slow model.
 test "the ranks are honored all along the curve, on large rivers" (seed: u32) {
   set_time_limit(120s)
-  sample = samples.draw(seed, max_places: 16, max_users: 16).river()
+  drawn = samples.draw(seed, max_places: 16, max_users: 16)
+  sample = each(drawn, drawn.with_licences(seed)).river()
   for segment in relation.trace_curve(sample) {
     end = segment.end else segment.start.plus(ratio.whole(1000))
     for release in [segment.start, segment.start.plus(end).over(ratio.whole(2))] {
@@ -59,7 +70,7 @@ test "the ranks are honored all along the curve, on large rivers" (seed: u32) {
 }
 
 test "no other way of sharing is accepted" (seed: u32) {
-  sample = samples.random_river(seed)
+  sample = each(samples.draw(seed), samples.draw_licensed(seed)).river()
   var rng = random.new(seed)
   release = ratio.whole(rng.below(30))
   fair = curve.segment_at(relation.trace_curve(sample), release).takes.map(each => each.at(release))

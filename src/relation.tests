@@ -117,7 +117,7 @@ fn probes(segment: Segment) -> List<Ratio> {
 
 test "the takes and the arrival match the model's, all along the curve" (seed: u32) {
   set_time_limit(120s)
-  sample = samples.draw(seed)
+  sample = each(samples.draw(seed), samples.draw_licensed(seed))
   described = sample.river()
   segments = trace_curve(described)
   expect segments[0].start.is_zero()
@@ -125,16 +125,20 @@ test "the takes and the arrival match the model's, all along the curve" (seed: u
     expect segment.end == segments.get(index + 1)?.start
     for release in probes(segment) {
       expect segment.covers(release)
-      var takes = Map<Text, Ratio>()
-      for at, user in described.users { takes[user.name] = segment.takes[at].at(release) }
+      var takes = Map<Text, Ratio>(), gets = Map<Text, Ratio>()
+      for at, user in described.users {
+        edit shares = if user.is_licence { gets } else { takes }
+        shares[user.name] = segment.takes[at].at(release)
+      }
+
       expect model.outcome(sample, release)
-        == model.Outcome { takes, arrival: segment.arrival.at(release) }
+        == model.Outcome { takes, gets, arrival: segment.arrival.at(release) }
     }
   }
 }
 
 test "the river can really supply those takes, and then delivers that arrival" (seed: u32) {
-  sample = samples.random_river(seed)
+  sample = each(samples.draw(seed), samples.draw_licensed(seed)).river()
   for segment in trace_curve(sample) {
     for release in probes(segment) {
       takes = segment.takes.map(each => each.at(release))
@@ -159,6 +163,22 @@ test "nobody loses water because a junior joins the river" (seed: u32) {
         expect not gain.is_negative()
         if gain.is_positive() { break }
       }
+    }
+  }
+}
+
+test "licences cost nothing to a user who outranks them all, or to the wetland" (seed: u32) {
+  set_time_limit(120s)
+  sample = each(samples.draw(seed), samples.draw(seed, max_places: 16, max_users: 16))
+  licensed = sample.with_licences(seed).river()
+  seniors = licensed.users.find_where(user => user.is_licence) else panic("there's a licence")
+  (curve_with, curve_without) = (trace_curve(licensed), trace_curve(sample.river()))
+  for release in (curve_with + curve_without).flat_map(segment => probes(segment)) {
+    now = curve.segment_at(curve_with, release)
+    before = curve.segment_at(curve_without, release)
+    expect not now.arrival.at(release).is_below(before.arrival.at(release))
+    for user in 0..seniors {
+      expect now.takes[user].at(release) == before.takes[user].at(release)
     }
   }
 }

@@ -4,6 +4,8 @@ import ./description
 import ./ratio { Ratio }
 import ./river { Inflow, Place, River, Spill, Stretch, User }
 
+pub data Licence { name: Text, rank: Int, protects: Ratio? }
+
 // A river as it was drawn, and its description. The model works from the first and the program from
 // the second, so a description that's misread makes them differ.
 //
@@ -14,7 +16,8 @@ pub data Sample {
   target: Ratio,
   stretches: List<Stretch> = [],
   inflows: List<Inflow> = [],
-  users: List<User> = [],  // in no order
+  users: List<User> = [],        // in no order
+  licences: List<Licence> = [],  // in no order
   text: Text = "",
 }
 
@@ -32,6 +35,7 @@ fn pick(edit rng: random.Rng, choices: [Text]) -> Ratio {
   ratio.parse_decimal(choices[rng.below(choices.size)]) else panic("the choices are numbers")
 }
 
+fn pick_rank(edit rng: random.Rng) -> Int { [1, 2, 3, 10][rng.below(4)] }
 fn pick_share(edit rng: random.Rng) -> Ratio { pick(edit rng, percentages).over(ratio.whole(100)) }
 
 fn Sample.place_from(self, edit rng: random.Rng, first: Place) -> Place {
@@ -65,7 +69,7 @@ fn Sample.add_user(edit self, edit rng: random.Rng) {
   @users.push(User {
     name: "U{@users.size}",
     at,
-    rank: [1, 2, 3, 10][rng.below(4)],
+    rank: pick_rank(edit rng),
     entitlement: pick(edit rng, amounts),
     returned: pick_share(edit rng),
     returns_to: @place_from(edit rng, at),
@@ -171,6 +175,28 @@ pub fn draw(seed: u32, max_places: Size = 7, max_users: Size = 6) -> Sample {
   sample.text = sample.describe(edit rng)
   sample
 }
+
+fn licence_line(licence: Licence) -> Text {
+  protects = licence.protects.map(amount => ", protects {decimal(amount)}") else ""
+  "licence {licence.name}: rank {licence.rank}{protects}"
+}
+
+// Adds one to three licences, anywhere among the other lines.
+pub fn Sample.with_licences(self, seed: u32) -> Sample {
+  var rng = random.new(~seed), lines = @text.lines().map(line => "{line}")
+  var licences = List<Licence>()
+  for number in 0..=rng.below(3) {
+    protects: Ratio? = if rng.below(3) == 0 { none } else { pick(edit rng, amounts) }
+    licence = Licence { name: "L{number}", rank: pick_rank(edit rng), protects }
+    lines.insert(rng.below(lines.size + 1), licence_line(licence))
+    licences.push(licence)
+  }
+
+  Sample { ..self, licences, text: lines.join("\n") }
+}
+
+// The licences are one more unknown for the model, so there's one user fewer.
+pub fn draw_licensed(seed: u32) -> Sample { draw(seed, max_users: 5).with_licences(seed) }
 
 pub fn Sample.with_outlet(self, max_release: Ratio?) -> Sample {
   Sample { ..self, max_release, text: @text.replace(dam_line(@max_release), dam_line(max_release)) }
