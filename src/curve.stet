@@ -9,6 +9,9 @@ pub data Segment {
   arrival: Line,
   takes: List<Frozen<Line>>,  // for each of `River.users`
   spilling: List<Size>,       // the positions in `River.stretches` where extra water spills
+  // Whether the water does just what it did in the segment before, and only counts toward another
+  // licence, or none.
+  is_continuation: Bool = false,
 }
 
 pub spec fn Segment.spans(self, release: Ratio) -> Bool {

@@ -8,7 +8,7 @@ import ./curve { Segment }
 import ./line
 import ./ratio { Ratio }
 import ./river { Place, River }
-import ./simplex { Formula }
+import ./simplex { Formula, Piece }
 
 // What a formula that can't be negative stands for.
 type Bound = some_take | water_left(Place) | spill_share(stretch: Size)
@@ -74,6 +74,13 @@ fn state_program(river: River) -> Program {
   }
 }
 
+// Whether every user's take and every spill is the same in both pieces.
+fn differ_only_in_licences(river: River, one: Piece, other: Piece) -> Bool {
+  every at, unknown in one.unknowns {
+    unknown == other.unknowns[at] or (river.users.get(at)?.is_licence else false)
+  }
+}
+
 // Covers every release from zero up, whatever the dam's outlet allows.
 pub fn trace_curve(river: River) -> List<Segment> {
   program = state_program(river)
@@ -92,6 +99,8 @@ pub fn trace_curve(river: River) -> List<Segment> {
       arrival: program.arrival.given(unknowns),
       takes: pieces[index].formulas[..program.user_count],
       spilling,
+      is_continuation: index > 0
+        and differ_only_in_licences(river, pieces[index - 1], pieces[index]),
     }
   })
 }

@@ -195,18 +195,22 @@ fn Report.growing_demands(self, segments: [Size]) -> List<Text> {
   demands
 }
 
-fn Report.arrivals(self, segment: Segment) -> Text {
-  first = segment.arrival.at(segment.start)
+fn Report.arrivals(self, start: Ratio, segment: Segment) -> Text {
+  first = segment.arrival.at(start)
   if segment.arrival.slope.is_zero() { return @figure(first) }
   @span(first, segment.end.map(end => segment.arrival.at(end)))
 }
 
 fn Report.relation(self) -> Text {
   var rows: List<List<Text>> = [["Release", "Arrival", "Gain", "Some of the extra is"]]
+  var start = ratio.zero()
   for index, segment in @plan.segments {
+    // A segment shares its row with those that continue it.
+    if not segment.is_continuation { start = segment.start }
+    if @plan.segments.get(index + 1) is some(next) and next.is_continuation { continue }
     rows.push([
-      @span(segment.start, segment.end),
-      @arrivals(segment),
+      @span(start, segment.end),
+      @arrivals(start, segment),
       "{@figure(segment.arrival.slope.times(ratio.whole(100)))}%",
       @growing_demands([index]).join("; "),
     ])

@@ -401,3 +401,38 @@ test "a licence isn't listed or named as a user" {
   expect rows_of(report, "Release and arrival").map(row => row.join(" "))
     == ["0 to 8 0 to 8 100%", "8 to 13 8 0% taken by farm", "13 and up 8 and up 100%"]
 }
+
+fn curve_rows(text: Str) -> List<Text> {
+  rows_of(sections(text), "Release and arrival").map(row => row.join(" "))
+}
+
+test "the curve starts no new row merely because a licence fills" {
+  rest = """
+    wetland W: needs 100
+    licence first: rank 1, protects 10
+    licence second: rank 1, protects 30
+    stretch s: from D, to W
+    """
+  expect curve_rows("dam D\n{rest}") == ["0 and up 0 and up 100%"]
+
+  most = each(10, 25, 40, 70)
+  expect curve_rows("dam D: releases at most {most}\n{rest}") == ["0 to {most} 0 to {most} 100%"]
+
+  // A spill still does, even if it begins just as a licence fills.
+  expect curve_rows("dam D\n{rest}, spills 50% above 10")
+    == ["0 to 10 0 to 10 100%", "10 and up 10 and up 50% spilled from s"]
+}
+
+test "licences that every user outranks leave the curve as it was" (seed: u32) {
+  sample = samples.draw(seed)
+  licences = "licence a: rank 11, protects 1\nlicence b: rank 11, protects 2.5\nlicence c: rank 12"
+  (with_them, without) = (sections("{sample.text}\n{licences}"), sections(sample.text))
+  expect with_them.last_items(2) == without.last_items(2)
+}
+
+test "splitting a licence in two leaves the curve as it was" (seed: u32) {
+  text = samples.random_description(seed)
+  whole = sections("{text}\nlicence a: rank 2, protects 6")
+  split = sections("{text}\nlicence a: rank 2, protects 1\nlicence b: rank 2, protects 5")
+  expect split.last_items(2) == whole.last_items(2)
+}
