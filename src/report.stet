@@ -17,6 +17,7 @@ pub fn write(river: River, answer: Plan, precision: Precision) -> Text {
     report.headline(),
     report.balance(),
     report.users(),
+    report.licences(),
     report.relation(),
     report.useless_ranges(),
     report.footnote(),
@@ -168,6 +169,19 @@ fn Report.users(self) -> Text {
   }
 
   section("Users ({@river.unit})", rows, [:right, :left, :right, :right, :right])
+}
+
+fn Report.licences(self) -> Text {
+  if not @river.has_licences() { return "" }
+
+  var rows: List<List<Text>> = [["Rank", "Licence", "Covers", "Gets"]]
+  for use in @plan.accounts.uses {
+    licence = @river.users[use.user]
+    if not licence.is_licence { continue }
+    rows.push(["{licence.rank}", licence.name, @figure(licence.entitlement), @drops(use.taken)])
+  }
+
+  section("Licences ({@river.unit})", rows, [:right, :left, :right, :right])
 }
 
 fn Report.span(self, start: Ratio, end: Ratio?) -> Text {

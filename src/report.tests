@@ -218,7 +218,7 @@ fn expect_safe_headline(sample: samples.Sample) {
 
 test "the release as it's printed is enough, and the dam can make it" (seed: u32) {
   set_time_limit(120s)
-  expect_safe_headline(samples.draw(seed))
+  expect_safe_headline(each(samples.draw(seed), samples.draw_licensed(seed)))
 }
 
 test "that holds with an outlet that's only just large enough, or only just too small" (seed: u32) {
@@ -333,8 +333,9 @@ test "that holds where the arrival peaks and then falls for good" (seed: u32) {
 }
 
 test "the printed accounts add up exactly" (seed: u32) {
+  sample = each(samples.draw(seed), samples.draw_licensed(seed))
   var sum = ratio.zero(), totals = List<Ratio>()
-  for row in sections(samples.random_description(seed))[1].lines()[1..] {
+  for row in sections(sample.text)[1].lines()[1..] {
     if row.starts_with("  Total") {
       expect printed_fraction(row) == sum
       totals.push(replace(edit sum, ratio.zero()))
@@ -356,7 +357,7 @@ fn printed_release(report: [Text]) -> Ratio { printed_fraction(report[1].lines()
 
 test "each user is printed once, with their own figures and the model's take" (seed: u32) {
   set_time_limit(120s)
-  sample = samples.draw(seed)
+  sample = each(samples.draw(seed), samples.draw_licensed(seed))
   report = sections(sample.text)
   takes = model.outcome(sample, printed_release(report)).takes
   expected = sample.users.map(user => {
@@ -369,7 +370,7 @@ test "each user is printed once, with their own figures and the model's take" (s
 
 test "a printed range is useless by the model, and the releases beside it aren't" (seed: u32) {
   set_time_limit(120s)
-  sample = samples.draw(seed)
+  sample = each(samples.draw(seed), samples.draw_licensed(seed))
   hair = ratio.one().over(ratio.whole(1_000_000_000))
   for row in rows_of(sections(sample.text), "Where extra water") {
     start = number(row[0])
@@ -435,4 +436,17 @@ test "splitting a licence in two leaves the curve as it was" (seed: u32) {
   whole = sections("{text}\nlicence a: rank 2, protects 6")
   split = sections("{text}\nlicence a: rank 2, protects 1\nlicence b: rank 2, protects 5")
   expect split.last_items(2) == whole.last_items(2)
+}
+
+test "the licences are printed in order, with the model's covers and what they get" (seed: u32) {
+  set_time_limit(120s)
+  sample = samples.draw_licensed(seed)
+  report = sections(sample.text)
+  gets = model.outcome(sample, printed_release(report)).gets
+  expected = model.covers(sample).map((name, cover) => {
+    licence = sample.licences.first_where(each => each.name == name) else panic("it has a cover")
+    "{licence.rank} {name} {cover} {gets[name]}"
+  })
+
+  expect rows_of(report, "Licences").map(row => row.join(" ")) == expected
 }

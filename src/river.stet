@@ -78,6 +78,8 @@ fn is_upstream(order: [Place], upper: Place, lower: Place) -> Bool {
 // How many places come before this one in the flow order.
 pub fn River.step_of(self, place: Place) -> Size { @flow_order.find(place) else @flow_order.size }
 
+pub fn River.has_licences(self) -> Bool { @users.any(user => user.is_licence) }
+
 fn positions_where<T>(items: [T], matches: fn(T) -> Bool) -> List<Size> {
   var positions = List<Size>()
   for position, item in items {
