@@ -1,6 +1,7 @@
 import cli
 import io
 import system
+import ./comparison
 import ./description
 import ./plan
 import ./report
@@ -31,7 +32,8 @@ fn main() -> u8 {
   text = input.utf8() else return complain(bad_input, "the description isn't UTF-8 text")
   river = description.read(text) catch e { return complain(bad_input, e.message) }
   answer = plan.make(river)
-  output = report.write(river, answer, if options.exact { :exact } else { :rounded })
+  compared = comparison.make(river, answer)
+  output = report.write(river, answer, compared, if options.exact { :exact } else { :rounded })
   io.with_stdout(add => add(output)) catch e {
     return complain(output_lost, "the output is incomplete: {e}")
   }

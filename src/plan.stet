@@ -47,7 +47,12 @@ fn meets_goal(books: Accounts, goal: Ratio) -> Bool {
   not books.in_units(books.delivered).is_below(goal)
 }
 
-fn accounts_that_meet(river: River, segments: [Segment], release: Ratio, goal: Ratio) -> Accounts {
+pub fn accounts_that_meet(
+  river: River,
+  segments: [Segment],
+  release: Ratio,
+  goal: Ratio,
+) -> Accounts {
   claim laws.are_kept(result, river, release) and laws.honors_ranks(result, river, release)
   claim laws.delivers(result, goal)
 
@@ -74,7 +79,7 @@ pub fn max_places(release: Ratio) -> Size { release.decimal_places() + 10 }
 // Rounds a release up, with as many more places as it takes not to pass the outlet's limit or a
 // peak in the curve. Accounts are slow on a large river, so only the chosen figure is followed down
 // it.
-fn setting_for(river: River, whole_curve: [Segment], release: Ratio, goal: Ratio) -> Ratio {
+pub fn setting_for(river: River, whole_curve: [Segment], release: Ratio, goal: Ratio) -> Ratio {
   proved require laws.is_enough(river, release, goal)
   claim laws.is_enough(river, result, goal) and result.is_just_above(release)
   claim if is_within_outlet(river, release) { is_within_outlet(river, result) }

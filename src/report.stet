@@ -1,6 +1,7 @@
 // Writes a plan out for the manager.
 import big { Nat }
 import unicode
+import ./comparison { Comparison }
 import ./curve { Segment }
 import ./limits { Limit }
 import ./plan { Plan }
@@ -11,10 +12,10 @@ pub type Precision = rounded | exact
 
 type Report { river: read River, plan: read Plan, precision: Precision }
 
-pub fn write(river: River, answer: Plan, precision: Precision) -> Text {
+pub fn write(river: River, answer: Plan, compared: Comparison?, precision: Precision) -> Text {
   report = Report { river, plan: answer, precision }
   sections = [
-    report.headline(),
+    report.headline() + (compared.map(found => report.outlook(found)) else ""),
     report.balance(),
     report.users(),
     report.licences(),
@@ -99,6 +100,16 @@ fn Report.headline(self) -> Text {
 
   "The target of {target} at {wetland} can't be reached.\n{causes}"
     + "The most that can arrive is {@rounded_down(@plan.goal)}, from a release of {release}.\n"
+}
+
+fn Report.outlook(self, compared: Comparison) -> Text {
+  outcome = match compared.outlook {
+    :would_take(needed, setting) => "it would take {@to_set(needed, setting)}"
+    :out_of_reach => "no release would reach it"
+    :would_deliver(most) => "the most that can arrive is {@rounded_down(most)}"
+  }
+
+  "Without licences, {outcome}.\n"
 }
 
 fn section(title: Str, rows: [List<Text>], alignments: [unicode.Align]) -> Text {

@@ -2,10 +2,13 @@ import ./description
 import ./model
 import ./samples
 
-fn headline(text: Str) -> Text {
+fn written(text: Str, precision: Precision) -> Text {
   described = description.read(text)
-  write(described, plan.make(described), :rounded).cut_text("\n\n").0
+  answer = plan.make(described)
+  write(described, answer, comparison.make(described, answer), precision)
 }
+
+fn headline(text: Str) -> Text { written(text, :rounded).cut_text("\n\n").0 }
 
 test "the release is rounded up, and never to nothing" {
   rest = "\nstretch s: from D, to W, loses 10%"
@@ -112,8 +115,7 @@ test "an outlet that holds the water back is named, even if the river is too sma
 }
 
 fn sections(text: Str) -> List<Text> {
-  described = description.read(text)
-  write(described, plan.make(described), :exact).split_text("\n\n").map(part => part.trim_end())
+  written(text, :exact).split_text("\n\n").map(part => part.trim_end())
 }
 
 test "the curve and its useless ranges, where the arrival dips" {
@@ -198,7 +200,7 @@ fn release_after(text: Str, words: Str) -> Ratio? {
 
 // Reads the figures as the manager would, and tries them on the model.
 fn expect_safe_headline(sample: samples.Sample) {
-  text = headline(sample.text)
+  text = headline(sample.text).cut_text("\nWithout licences").0
   is_refused = text.contains("can't be reached")
   expect is_refused == text.contains("\nLimiting stretch: ")
 
@@ -232,7 +234,8 @@ test "that holds with an outlet that's only just large enough, or only just too 
 
 // Takes the smallest releases from the exact report, and has the model round them.
 fn expect_first_safe_figures(sample: samples.Sample) {
-  (text, exact) = (headline(sample.text), sections(sample.text)[0])
+  text = headline(sample.text).cut_text("\nWithout licences").0
+  exact = sections(sample.text)[0].cut_text("\nWithout licences").0
   if number_after(exact, "Release ") is some(release) {
     expect text.starts_with("Release {model.release_to_set(sample, release, sample.target)} from ")
   }
@@ -256,7 +259,7 @@ test "each release is the first safe figure, however close it is to the outlet's
   places: Places,
 ) {
   set_time_limit(120s)
-  sample = samples.draw(seed)
+  sample = each(samples.draw(seed), samples.draw_licensed(seed))
   expect_first_safe_figures(sample)
 
   release = plan.make(sample.with_outlet(none).river()).release
@@ -287,7 +290,7 @@ test "each release is the first safe figure, however close it is to a peak" (
 
 test "the outlet is named just if it keeps water from a wetland that's short" (seed: u32) {
   set_time_limit(120s)
-  unlimited = samples.draw(seed).with_outlet(none)
+  unlimited = each(samples.draw(seed), samples.draw_licensed(seed)).with_outlet(none)
   best = plan.make(unlimited.river()).release
   most = model.outcome(unlimited, best).arrival
   for outlet in [ratio.zero(), best.over(ratio.whole(2)), best.plus(ratio.one())] {
@@ -449,4 +452,68 @@ test "the licences are printed in order, with the model's covers and what they g
   })
 
   expect rows_of(report, "Licences").map(row => row.join(" ")) == expected
+}
+
+test "without licences, the release may be nothing, or be rounded past the outlet's limit" {
+  rest = "stretch s: from D, to W, loses 10%\nlicence l: rank 1"
+  expect headline("dam D\nwetland W: needs 0\n{rest}") == """
+    No release is needed: W gets its 0 ML/day without one.
+    Without licences, it would take 0.00 ML/day.
+    """
+  expect headline("dam D: releases at most 1.112\nwetland W: needs 1\n{rest}") == """
+    Release 1.112 ML/day from D to get 1 ML/day to W.
+    Without licences, it would take 1.12 ML/day.
+    """
+}
+
+test "without licences, the most that can arrive is rounded down, and may be at a peak" {
+  short = peaked.replace("needs 3.333", "needs 50") + "\nlicence l: rank 1"
+  expect headline("dam D: releases at most 30\n{short}").lines().last()
+    == "Without licences, the most that can arrive is 3.33 ML/day."
+  expect headline("dam D: releases at most 3.999\n{short}").lines().last()
+    == "Without licences, the most that can arrive is 0.99 ML/day."
+}
+
+// Takes the smallest releases from the plans for the sample as it is, and has the model do the
+// rest.
+fn expect_true_outlook(sample: samples.Sample, seed: u32) {
+  text = sample.with_licences(seed).text
+  (rounded, exact) = (headline(text).lines(), sections(text)[0].lines())
+  expect rounded.count(line => line.starts_with("Without licences")) == 1
+
+  var shown = "no release would reach it", fraction = copy shown
+  if rounded[0].contains("can't be reached") {
+    most = model.outcome(sample, plan.make(sample.river()).release).arrival
+    figure = most.rounded(most.decimal_places(), :floor).to_fixed(most.decimal_places())
+    shown = "the most that can arrive is {figure.with_commas()} ML/day"
+    fraction = "the most that can arrive is {most} ML/day"
+  } else {
+    unlimited = sample.with_outlet(none)
+    needed = plan.make(unlimited.river()).release
+    if not model.outcome(unlimited, needed).arrival.is_below(sample.target) {
+      shown = "it would take {model.release_to_set(unlimited, needed, sample.target)}"
+      fraction = "it would take {needed} ML/day"
+    }
+  }
+
+  expect rounded.last() == "Without licences, {shown}."
+  expect exact.last() == "Without licences, {fraction}."
+}
+
+test "the opening lines end with what the same river would do without licences" (
+  seed: u32,
+  places: Places,
+) {
+  set_time_limit(120s)
+  sample = each(
+    samples.draw(seed),
+    samples.draw_peaked(seed, is_choked: false),
+    samples.draw_peaked(seed, is_choked: true),
+  )
+  expect_true_outlook(sample, seed)
+
+  release = plan.make(sample.with_outlet(none).river()).release
+  for rounding in [Round.floor, :ceiling] {
+    expect_true_outlook(sample.with_outlet(release.rounded(places, rounding)), seed)
+  }
 }
