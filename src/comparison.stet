@@ -1,4 +1,5 @@
 // Works out what the same description would come to with no licences.
+import ./accounts { Accounts }
 import ./curve { Segment }
 import ./plan { Plan }
 import ./ratio { Ratio }
@@ -13,7 +14,11 @@ pub type Outlook =
   // This is within the outlet's limit.
   | would_deliver(most: Ratio)
 
-pub data Comparison { outlook: Outlook }
+// A user's take at the plan's exact release.
+pub data Change { name: Text, without_licences: Ratio, with_licences: Ratio }
+
+// The most senior user's change is first.
+pub data Comparison { outlook: Outlook, changes: List<Change> }
 
 // The outlet's limit goes too, so that it doesn't affect how a release is rounded.
 fn without_licences(river: River) -> River {
@@ -36,6 +41,23 @@ fn most_delivered(unlicensed: River, whole_curve: [Segment], outlet: Ratio?) -> 
   highest
 }
 
+fn changed_takes(river: River, with_them: Accounts, without_them: Accounts) -> List<Change> {
+  var changes = List<Change>()
+  for at, use in with_them.uses.filter(each => not river.users[each.user].is_licence) {
+    before = without_them.in_units(without_them.uses[at].taken)
+    now = with_them.in_units(use.taken)
+    if now != before {
+      changes.push(Change {
+        name: river.users[use.user].name,
+        without_licences: before,
+        with_licences: now,
+      })
+    }
+  }
+
+  changes
+}
+
 // Returns none if there's no licence.
 pub fn make(river: River, answer: Plan) -> Comparison? {
   if not river.has_licences() { return none }
@@ -48,5 +70,6 @@ pub fn make(river: River, answer: Plan) -> Comparison? {
     :would_deliver(most_delivered(unlicensed, whole_curve, river.max_release))
   }
 
-  Comparison { outlook }
+  books = plan.accounts_at(unlicensed, whole_curve, answer.release)
+  Comparison { outlook, changes: changed_takes(river, answer.accounts, books) }
 }

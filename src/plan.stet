@@ -26,7 +26,7 @@ pub data Plan {
 }
 
 // The accounts are worked out apart from the curve, so each run checks one against the other.
-fn accounts_at(river: River, segments: [Segment], release: Ratio) -> Accounts {
+pub fn accounts_at(river: River, segments: [Segment], release: Ratio) -> Accounts {
   claim laws.are_kept(result, river, release) and laws.honors_ranks(result, river, release)
 
   segment = curve.segment_at(segments, release)

@@ -19,6 +19,7 @@ pub fn write(river: River, answer: Plan, compared: Comparison?, precision: Preci
     report.balance(),
     report.users(),
     report.licences(),
+    compared.map(found => report.changed_takes(found)) else "",
     report.relation(),
     report.useless_ranges(),
     report.footnote(),
@@ -193,6 +194,17 @@ fn Report.licences(self) -> Text {
   }
 
   section("Licences ({@river.unit})", rows, [:right, :left, :right, :right])
+}
+
+fn Report.changed_takes(self, compared: Comparison) -> Text {
+  if compared.changes.is_empty() { return "The licences change no user's take.\n" }
+
+  var rows: List<List<Text>> = [["User", "Without", "With"]]
+  for change in compared.changes {
+    rows.push([change.name, @figure(change.without_licences), @figure(change.with_licences)])
+  }
+
+  section("Takes that the licences change ({@river.unit})", rows, [:left, :right, :right])
 }
 
 fn Report.span(self, start: Ratio, end: Ratio?) -> Text {

@@ -517,3 +517,41 @@ test "the opening lines end with what the same river would do without licences" 
     expect_true_outlook(sample.with_outlet(release.rounded(places, rounding)), seed)
   }
 }
+
+test "just the takes that differ from the model's without licences are listed" (seed: u32) {
+  set_time_limit(120s)
+  sample = samples.draw_licensed(seed)
+  report = sections(sample.text)
+  now = model.outcome(sample, printed_release(report)).takes
+  before = model.outcome(samples.Sample { ..sample, licences: [] }, printed_release(report)).takes
+  changed = model.seniority(sample).filter(name => now.get(name) != before.get(name))
+
+  expect rows_of(report, "Takes that").map(row => row.join(" "))
+    == changed.map(name => "{name} {before[name]} {now[name]}")
+  expect report.has("The licences change no user's take.") == changed.is_empty()
+}
+
+test "a take that changes by too little to show is still listed, in the description's unit" {
+  report = written(
+    """
+      unit GL
+      dam D: releases at most 0
+      wetland W: needs 50
+      stretch s: from D, to W
+      inflow rain: at A, brings 10
+      stretch t: from A, to W
+      licence l: rank 1, protects 0.001
+      user farm: at A, rank 2, takes up to 10
+      """,
+    :rounded,
+  )
+    .split_text("\n\n")
+    .list()
+  expect report[0].ends_with("\nWithout licences, the most that can arrive is 0.00 GL.")
+  expect report[3].starts_with("Licences (GL)\n")
+  expect report[4] == """
+    Takes that the licences change (GL)
+      User  Without   With
+      farm    10.00  10.00
+    """
+}
