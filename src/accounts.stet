@@ -2,7 +2,7 @@
 //
 // The sums are done in whole drops, where a drop is so small that every amount and every percentage
 // comes out as a whole number of them. So nothing is rounded.
-part proofs/ledger
+part proofs/ledger, proofs/licences
 
 import big { Nat }
 import ./laws { measures }

@@ -1,6 +1,7 @@
 // Works out what the same description would come to with no licences.
 import ./accounts { Accounts }
 import ./curve { Segment }
+import ./laws
 import ./plan { Plan }
 import ./ratio { Ratio }
 import ./relation
@@ -22,22 +23,49 @@ pub data Comparison { outlook: Outlook, changes: List<Change> }
 
 // The outlet's limit goes too, so that it doesn't affect how a release is rounded.
 fn without_licences(river: River) -> River {
+  claim every user in result.users { not user.is_licence }
+  claim every user in river.users { user.is_licence or result.users.has(user) }
+
   River { ..river, max_release: none, users: river.users.filter(user => not user.is_licence) }
 }
 
 fn release_needed(unlicensed: River, whole_curve: [Segment]) -> Outlook {
+  claim result is not :would_deliver(_)
+  claim if result is :would_take(needed, setting) {
+    laws.is_enough(unlicensed, needed, unlicensed.target)
+      and laws.is_enough(unlicensed, setting, unlicensed.target)
+      and setting.is_just_above(needed)
+  }
+
+  claim every segment in whole_curve {
+    every other: Ratio {
+      if segment.delivers(unlicensed.target, other) {
+        result is :would_take(needed, _) and needed.is_at_most(other)
+      }
+    }
+  }
+
   needed = curve.smallest_release(whole_curve, unlicensed.target) else return :out_of_reach
   _ = plan.accounts_that_meet(unlicensed, whole_curve, needed, unlicensed.target)
   :would_take(needed, plan.setting_for(unlicensed, whole_curve, needed, unlicensed.target))
 }
 
+// Some release that the dam can make would deliver this much on the river without licences.
+spec fn could_arrive(river: River, unlicensed: River, amount: Ratio) -> Bool {
+  any release: Ratio {
+    plan.is_within_outlet(river, release) and laws.is_enough(unlicensed, release, amount)
+  }
+}
+
 // The curve has to end or level off. It does, since it's never above the one with licences.
-fn most_delivered(unlicensed: River, whole_curve: [Segment], outlet: Ratio?) -> Ratio {
-  segments = if outlet is some(most) { curve.up_to(whole_curve, most) } else { copy whole_curve }
+fn most_delivered(river: River, unlicensed: River, whole_curve: [Segment]) -> Ratio {
+  claim could_arrive(river, unlicensed, result)
+
+  segments = plan.up_to_outlet(river, whole_curve)
   highest = curve.highest_arrival(segments)
-  release =
-    curve.smallest_release(segments, highest) else panic("some release gives the highest arrival")
+  release = plan.release_for_highest(river, segments, highest)
   _ = plan.accounts_that_meet(unlicensed, segments, release, highest)
+  prove laws.is_enough(unlicensed, release, highest)
   highest
 }
 
@@ -60,6 +88,33 @@ fn changed_takes(river: River, with_them: Accounts, without_them: Accounts) -> L
 
 // Returns none if there's no licence.
 pub fn make(river: River, answer: Plan) -> Comparison? {
+  claim (result is none) == not river.has_licences()
+  claim if result is some(found) {
+    (found.outlook is :would_deliver(_)) == (answer.verdict is not :reached)
+  }
+
+  // What's promised is true of the river without licences, shared by rank.
+  claim if result?.outlook is some(:would_take(needed, setting)) {
+    laws.is_enough(without_licences(river), needed, river.target)
+      and laws.is_enough(without_licences(river), setting, river.target)
+      and setting.is_just_above(needed)
+  }
+
+  claim if result?.outlook is some(:would_deliver(most)) {
+    could_arrive(river, without_licences(river), most)
+  }
+
+  // By that river's curve, no smaller release would do, and it's only out of reach if none would.
+  claim if result is some(found) and answer.verdict is :reached {
+    every segment in relation.trace_curve(without_licences(river)) {
+      every other: Ratio {
+        if segment.delivers(river.target, other) {
+          found.outlook is :would_take(needed, _) and needed.is_at_most(other)
+        }
+      }
+    }
+  }
+
   if not river.has_licences() { return none }
 
   unlicensed = without_licences(river)
@@ -67,7 +122,7 @@ pub fn make(river: River, answer: Plan) -> Comparison? {
   outlook: Outlook = if answer.verdict is :reached {
     release_needed(unlicensed, whole_curve)
   } else {
-    :would_deliver(most_delivered(unlicensed, whole_curve, river.max_release))
+    :would_deliver(most_delivered(river, unlicensed, whole_curve))
   }
 
   books = plan.accounts_at(unlicensed, whole_curve, answer.release)

@@ -1,6 +1,7 @@
 // Reads a river's description. README.md gives the format.
 import graph
 import unicode
+import ./laws
 import ./ratio
 import ./river { Amount, Inflow, Place, River, Share, Spill, Stretch, User }
 import ./statement { Mistake, Statement, mistake }
@@ -30,6 +31,8 @@ type Draft {
 }
 
 pub fn read(text: Str) -> River {
+  claim if succeeds { not laws.has_way_out(result, result.wetland) }
+
   var draft = Draft {}
   for index, line in text.trim_prefix("\u{feff}").lines() {
     draft.add_line(line) catch e { fail mistake("line {index + 1}: {e.message}") }

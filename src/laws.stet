@@ -1,6 +1,7 @@
 // What it means for accounts to be true to a river, and to honor its ranks, in README.md's words.
 // Nothing here runs. `accounts.follow` is proved to keep the laws, and `ranks.verify` to accept
-// only accounts that honor the ranks.
+// only accounts that honor the ranks. The licences are among `River.users`, so what's said of a
+// user holds for a licence too.
 import big { Nat }
 import ./accounts { Accounts, Junction, Passage, Use }
 import ./ratio { Ratio }
@@ -175,6 +176,21 @@ pub spec fn are_kept(books: Accounts, river: River, release: Ratio) -> Bool {
 
 pub spec fn delivers(books: Accounts, goal: Ratio) -> Bool {
   excess(books.delivered, goal, books.drops_per_unit) >= 0
+}
+
+pub spec fn is_licence(river: River, use: Use) -> Bool {
+  river.users.get(use.user)?.is_licence else false
+}
+
+pub spec fn got_by_licences(river: River, uses: [Use]) -> Int {
+  uses.sum(use => if is_licence(river, use) { use.taken.value() } else { 0 })
+}
+
+// No licence consumes any water, and together they get no more than arrives.
+pub spec fn licences_only_share_arrival(books: Accounts, river: River) -> Bool {
+  every use in books.uses {
+    if is_licence(river, use) { use.consumed.value() == 0 }
+  } and got_by_licences(river, books.uses) <= books.delivered.value()
 }
 
 pub spec fn taken_by(books: Accounts, user: Int) -> Int {

@@ -133,9 +133,33 @@ fn can_release(river: River, release: Ratio) -> Bool {
   not (river.max_release is some(most) and most.is_below(release))
 }
 
+pub fn up_to_outlet(river: River, whole_curve: [Segment]) -> List<Segment> {
+  match river.max_release {
+    some(most) => curve.up_to(whole_curve, most)
+    none => copy whole_curve
+  }
+}
+
+// Returns the smallest release that gives the highest arrival of these segments.
+pub fn release_for_highest(river: River, segments: [Segment], highest: Ratio) -> Ratio {
+  claim is_within_outlet(river, result)
+
+  release =
+    curve.smallest_release(segments, highest) else panic("some release gives the highest arrival")
+  if not can_release(river, release) { panic("the segments stop at the outlet's limit") }
+  release
+}
+
 pub fn make(river: River) -> Plan {
   claim laws.are_kept(result.accounts, river, result.release)
   claim laws.honors_ranks(result.accounts, river, result.release)
+
+  // `description.read` refuses a river that flows on from the wetland.
+  claim if not laws.has_way_out(river, river.wetland) {
+    laws.licences_only_share_arrival(result.accounts, river)
+  } by {
+    accounts.licences_use_no_water(river, result.accounts, result.release)
+  }
 
   // The dam can make the release, both exactly and as it's rounded, and either way it's enough.
   claim is_within_outlet(river, result.release) and laws.delivers(result.accounts, result.goal)
@@ -191,10 +215,7 @@ pub fn make(river: River) -> Plan {
   }
 
   whole_curve = relation.trace_curve(river)
-  segments = match river.max_release {
-    some(most) => curve.up_to(whole_curve, most)
-    none => copy whole_curve
-  }
+  segments = up_to_outlet(river, whole_curve)
 
   needed = curve.smallest_release(whole_curve, river.target)
   if needed is some(release) and can_release(river, release) {
@@ -229,9 +250,7 @@ pub fn make(river: River) -> Plan {
   }
 
   goal = curve.highest_arrival(segments)
-  closest =
-    curve.smallest_release(segments, goal) else panic("some release gives the highest arrival")
-  if not can_release(river, closest) { panic("the segments stop at the outlet's limit") }
+  closest = release_for_highest(river, segments, goal)
   books = accounts_that_meet(river, segments, closest, goal)
   setting = setting_for(river, whole_curve, closest, goal)
   Plan { verdict, goal, release: closest, setting, accounts: books, segments }
