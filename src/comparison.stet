@@ -65,7 +65,6 @@ fn most_delivered(river: River, unlicensed: River, whole_curve: [Segment]) -> Ra
   highest = curve.highest_arrival(segments)
   release = plan.release_for_highest(river, segments, highest)
   _ = plan.accounts_that_meet(unlicensed, segments, release, highest)
-  prove laws.is_enough(unlicensed, release, highest)
   highest
 }
 

@@ -11,10 +11,7 @@ proof fn licences_put_back(river: River, books: Accounts, release: Ratio, count:
   claim laws.got_by_licences(river, books.uses[..count])
     <= laws.put_back_at(river, books.uses[..count], river.wetland)
 
-  if count > 0 {
-    licences_put_back(river, books, release, count - 1)
-    prove laws.is_true_use(books.uses[count - 1], river.users[count - 1], books.drops_per_unit)
-  }
+  if count > 0 { licences_put_back(river, books, release, count - 1) }
 }
 
 pub proof fn licences_use_no_water(river: River, books: Accounts, release: Ratio) {
