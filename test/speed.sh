@@ -42,7 +42,7 @@ check() {
   fi
 }
 
-# A whole valley's licences.
+# A whole valley's users.
 draw 50 900 | check 0 '^    Delivered to P50  *500.00$'
 
 # A long river, whose fractions have hundreds of digits.
@@ -51,3 +51,9 @@ draw 280 140 | check 0 '^    Delivered to P280  *500.00$'
 # A drought, where most users are short and each shortage has to be explained.
 draw 50 700 | sed 's/^dam P0$/dam P0: releases at most 1000/' |
   check 1 '^Limiting stretch: the outlet of P0 passes at most 1,000 ML/day'
+
+# The wetland holds hundreds of licences, so the river is also worked out without them.
+{
+  draw 50 400
+  awk 'BEGIN { for (i = 0; i < 300; i++) print "licence L" i ": rank " (1 + i % 2) ", protects 2" }'
+} | check 0 '^Takes that the licences change'
