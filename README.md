@@ -1,6 +1,6 @@
 # Enough Water for the Wetland
 
-Finds the smallest dam release that gets a wetland its target flow, through a branching river's losses, spills and ranked users. It prints the release, where all the water goes, the exact curve of release against arrival, and the ranges where extra water achieves nothing. If the target can't be reached, it names the limiting stretch, and the dam's outlet if that holds water back. Flows are steady, so there's no travel time or storage.
+Finds the smallest dam release that gets a wetland its target flow, through a branching river's losses, spills and ranked users. The wetland may hold ranked licences too. It prints the release, where all the water goes, the exact curve of release against arrival, and the ranges where extra water achieves nothing. If the target can't be reached, it names the limiting stretch, and the dam's outlet if that holds water back. Flows are steady, so there's no travel time or storage.
 
     stet build
     tmp/main examples/marshes.river
@@ -27,6 +27,7 @@ Write one thing on each line, in any order. A line that begins with # is a comme
     inflow Spring: at Weir, brings 12.5
     user Town: at Far Plain, rank 1, takes up to 30
     user Cotton: at Weir, rank 2, takes up to 100, returns 15% to The Marsh
+    licence High security: rank 1, protects 100
 
 | Line | What it means |
 |-|-|
@@ -37,8 +38,17 @@ Write one thing on each line, in any order. A line that begins with # is a comme
 | `end` | A place where the river runs off the map. |
 | `inflow` | A tributary's flow, or any other that doesn't depend on the release. |
 | `user` | Draws at a place, up to an entitlement. `returns` is optional, and without `to` the water comes back just below the users at that place. |
+| `licence` | Gives the wetland a rank for some of its target. `protects` is an amount as it arrives at the wetland, and is the whole target if it's left out. |
 
-Rank 1 is the most senior, and ranks hold along the whole river. The most senior user gets all that any way of sharing could give them, then the next, and so on, and the wetland gets what's left. Equal ranks are served in the order they're listed. Where branches join again, more release can mean less arrival, and the curve shows that too.
+Rank 1 is the most senior, and ranks hold along the whole river. The most senior user or licence gets all that any way of sharing could give them, then the next, and so on, and the wetland gets what's left as well. Equal ranks are served in the order of their lines. Where branches join again, more release can mean less arrival, and the curve shows that too.
+
+## Licences
+From the most senior down, each licence **covers** what it protects, or what's still uncovered of the target if that's less. What arrives fills the covers in that order, and a licence **gets** its part.
+
+If there's a licence, the report adds three things:
+- The opening lines end with what the same description would do with no licences: the release that it would take, which may be more than the outlet passes. If the target is out of reach even with them, it's the most that could arrive without.
+- "Licences" lists what each covers and gets.
+- "Takes that the licences change" says who has to pump less, or more, than they would at the same release with no licences. A take rises if a licence relies on that user's returned water, for example.
 
 ## If the target can't be reached
 Widening a stretch that's named needn't be enough. Another stretch may then become the limit, and users below it who are short get the extra water first. So change the description and run it again.
@@ -51,31 +61,36 @@ All of this is about a run that gives an answer. If a check fails, the program s
 **Proved:**
 - The accounts balance exactly, in all and at each place. Each user, stretch and inflow is in them just once.
 - Each branch, spill, loss and return is just the share that the river gives it. No user takes more than their entitlement, or water that isn't there.
-- The users are put in order of rank, and equal ranks stay in the order that they were read.
+- Licences use no water, and together they never get more than arrives.
+- The users and licences are put in order of rank, and that sorting keeps equal ranks in order. Placing a licence among the users by its line is only tested.
 - Each release that's rounded up for the opening lines is less than 0.01 above the exact one, and never below it. Rounding never takes it to a release that isn't enough, or past the outlet's limit if it was within it.
 - Rounding a release passes over no figure that's safe by the curve, from the usual places up to ten more. That the opening lines then show that figure is only tested.
 - By the curve that was traced, no smaller release would reach the target, whether the dam can make it or needs a larger outlet. The target is called unreachable only if nothing that the dam can release reaches it on that curve, and the river is blamed only if no release at all does. Tracing the curve is only tested.
+- By the curve that was traced without licences, no smaller release than the one after "Without licences" would reach the target, and it's only said that none would if that's so.
 - A stretch that's named as a limit is blocked in the way that's said. One that's called full really fills at some release, though that may be more than the dam can make, and no release gets more through it. If the outlet alone is named, it's too small for the release that's said to be needed.
 - Adding, subtracting, multiplying, dividing and ordering fractions is exact. Keeping them in their lowest terms, which is how equal ones are recognized, is only tested.
 
 **Checked on every run,** with a proof that no answer skips the check, and that passing it means what's said here:
-- The ranks are honored: however else the release were shared, no user could get more unless someone more senior got less. This covers the accounts, and each release in the opening lines. It doesn't cover the figure after "about", or the rest of the printed curve.
-- Each of those releases, followed down the river apart from the curve, delivers what's promised.
+- The ranks are honored: however else the release were shared, no user or licence could get more unless one more senior got less. This covers the accounts, and each release in the opening lines. It doesn't cover the figure after "about", or the rest of the printed curve.
+- Each of those releases, followed down the river apart from the curve, delivers what's promised. For the release after "Without licences", both of these checks are on the river without them.
+- Some release within the outlet's limit delivers what's said to be the most that can arrive without licences. That none delivers more is only tested.
 - Water counts as lost past an end only where no stretch leads on.
 - If the river is too small, at least one stretch is named, and every chain of stretches from the dam to the wetland has one of them.
 
 **Checked on every run,** with no such proof: the curve and the accounts agree on each take and on the arrival, and a release is printed without "about" only if it's exact, or its figure reads back as the very number that was checked.
 
 **Only tested:**
-- The curve, the useless ranges and the most that can arrive. They're compared with a separate slow model on random rivers of up to 7 places and 6 users, with their lines shuffled. The model never sees the program's reading of the description. On rivers of up to 16 places and 16 users, the check of the ranks is run all along the curve.
+- The curve, the useless ranges and the most that can arrive. They're compared with a separate slow model on random rivers of up to 7 places and 6 users, or 5 users and 3 licences, with their lines shuffled. The model never sees the program's reading of the description. On rivers of up to 16 places and 16 users, the check of the ranks is run all along the curve.
+- Each licence's cover, that what arrives fills the covers in order, and which takes are listed as changed. They're compared with the model's too.
+- That at any release, a user who outranks every licence takes just what they would with no licences, and the wetland gets no less.
 - That no stretch is named needlessly: each is below the dam, and water that got past it would reach the wetland, once the users below had all that they're entitled to.
 - That the outlet is named beside the river's stretches just when a larger one would deliver more, and that it never promises more than can arrive. The rivers include some whose arrival peaks and then falls for good. All that's proved is that the amount, before it's rounded down, is at least what arrives at each bend of the curve.
 - That each release in the opening lines is the first safe figure, or is given as "about" just when there's none. They're compared with the model's, also where the outlet is a hair from the release, or the target from a peak.
 - Reading the description, and printing the report. The proofs start from the river as it was read, and stop at the plan.
 
-A river of 100 stretches and 50 users takes a fraction of a second. One of 300 stretches and 150 users takes about 7 seconds, and one of 50 stretches and 1,500 users about 15 seconds and 400 MB. Twice the users take four times as long and as much memory, and 1,000 stretches in a row take over two minutes.
+A river of 100 stretches and 50 users takes a fraction of a second. One of 300 stretches and 150 users takes about 7 seconds, and one of 50 stretches and 1,500 users about 15 seconds and 400 MB. Twice the users take four times as long and as much memory, and 1,000 stretches in a row take over two minutes. With licences, the river is worked out both with and without them, which takes two or three times as long.
 
 ## Where things are
-In src/, `statement` and `description` read a `river`. `relation` states it as a linear program, which `simplex` solves for every release at once. `curve` reads the result backward from the target, and `accounts` follows that release downstream. `ranks` checks those accounts by the `prices` of the water, and `limits` finds what holds a river back. `plan` puts those together, and `report` writes them out.
+In src/, `statement` and `description` read a `river`. `relation` states it as a linear program, which `simplex` solves for every release at once. `curve` reads the result backward from the target, and `accounts` follows that release downstream. `ranks` checks those accounts by the `prices` of the water, and `limits` finds what holds a river back. `plan` puts those together, `comparison` works them out again without licences, and `report` writes them out. A licence is kept among the river's users, as one at the wetland who returns all that they get, so the same code shares the water and checks the ranks for both.
 
 `laws` says what true accounts and honored ranks are, so read it to see what the claims mean. The longer proofs are in src/proofs/.
