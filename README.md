@@ -10,7 +10,7 @@ The first line is the answer, and [examples/marshes.txt](examples/marshes.txt) h
 
     Release 3,860.93 ML/day from Burrendong to get 1,500 ML/day to Macquarie Marshes.
 
-A release in the opening lines is rounded up, so you can set it just as it's printed. It gets up to ten more decimal places where the usual ones would pass the outlet's limit or deliver too little. If even that won't do, as at the very tip of a peak, it's given as `about 44.44 ML/day (exactly 400/9)`, and only the fraction is sure to be enough. The accounts are for the exact release.
+A release in the opening lines is rounded up, so you can set it just as it's printed. It gets up to ten more decimal places where the usual ones would deliver too little or, except after "it would take", pass the outlet's limit. If even that won't do, as at the very tip of a peak, it's given as `about 44.44 ML/day (exactly 400/9)`, and only the fraction is sure to be enough. The accounts are for the exact release.
 
 All the arithmetic is in exact fractions, which `--exact` prints in place of rounded figures. The exit code is 0 if the target can be reached, 1 if it can't, 2 for bad input and 3 if the output couldn't be written.
 
@@ -63,10 +63,10 @@ All of this is about a run that gives an answer. If a check fails, the program s
 - Each branch, spill, loss and return is just the share that the river gives it. No user takes more than their entitlement, or water that isn't there.
 - Licences use no water, and together they never get more than arrives.
 - The users and licences are put in order of rank, and that sorting keeps equal ranks in order. Placing a licence among the users by its line is only tested.
-- Each release that's rounded up for the opening lines is less than 0.01 above the exact one, and never below it. Rounding never takes it to a release that isn't enough, or past the outlet's limit if it was within it.
+- Each release that's rounded up for the opening lines is less than 0.01 above the exact one, and never below it. Rounding never takes it to a release that isn't enough. Except after "it would take", it stays within the outlet's limit.
 - Rounding a release passes over no figure that's safe by the curve, from the usual places up to ten more. That the opening lines then show that figure is only tested.
 - By the curve that was traced, no smaller release would reach the target, whether the dam can make it or needs a larger outlet. The target is called unreachable only if nothing that the dam can release reaches it on that curve, and the river is blamed only if no release at all does. Tracing the curve is only tested.
-- By the curve that was traced without licences, no smaller release than the one after "Without licences" would reach the target, and it's only said that none would if that's so.
+- By the curve that was traced without licences, no smaller release than the exact one after "Without licences" would reach the target, and it's only said that none would if that's so.
 - A stretch that's named as a limit is blocked in the way that's said. One that's called full really fills at some release, though that may be more than the dam can make, and no release gets more through it. If the outlet alone is named, it's too small for the release that's said to be needed.
 - Adding, subtracting, multiplying, dividing and ordering fractions is exact. Keeping them in their lowest terms, which is how equal ones are recognized, is only tested.
 
