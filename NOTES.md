@@ -1,7 +1,8 @@
 # Notes
 
 ## Open questions about the spec
-None.
+- **What if the release, rounded up to a whole number of steps, is more than the outlet passes?** The ticket would have me set it, against rule 8. Decided: the line is "No gate setting meets the target.", though the first line still gives a release and the exit code is still 0.
+- **What if it's past a peak in the curve, so that less than the target arrives?** The ticket would say that it meets the target, against rule 7. Decided: the setting is the next whole number of steps that does meet it, within the outlet's limit, which may be far higher. If there's none, the line is "No gate setting meets the target."
 
 ## Rules that must always hold
 1. Water released and flowing in equals water delivered, consumed and lost, exactly.
@@ -10,11 +11,14 @@ None.
 4. The exact release reaches the target, and no smaller one does.
 5. I'm told that the target can't be reached only if no release reaches it, and then the limit is named.
 6. A range is called useless exactly when a smaller release would deliver as much.
-7. A release that's given without "about" can be set just as it's printed: it delivers what's promised, and is less than 0.01 above the smallest that does.
+7. A release that's given without "about" can be set just as it's printed: it delivers what's promised. Unless it's a gate setting, it's less than 0.01 above the smallest that does.
 8. I'm never told to release more than my outlet passes. What "it would take" may be more.
 9. I'm never promised more water than can arrive.
 10. At any release, a user who outranks every licence takes just what they would with no licences, and the wetland gets no less.
 11. Licences make no water and use none, and together they never get more than arrives.
+12. A gate setting is always a whole number of steps.
+13. What's said to arrive at a gate setting really does, with the ranks honored.
+14. A step changes nothing else in the report, nor the exit code.
 
 ## Other rules
 - Ranks hold along the whole river, so a junior upstream leaves water for a senior downstream.
@@ -36,7 +40,10 @@ None.
 - A small release that's rounded up to a power of ten has that number's places, so 0.0999 is given as 0.10.
 - A figure is safe if it delivers all of the target, or of the exact most that can arrive, and, except after "it would take", is within the outlet's limit. After "Without licences", that's on the river without them.
 - If no figure is safe, the release is given as `about 44.44 ML/day (exactly 400/9)`. The first figure has the usual places and is rounded down.
-- The accounts are for the exact release, and not for the figure.
+- The accounts are for the exact release, and not for the figure or the gate setting.
+- If the dam has a step, a line about the gates ends the opening lines, or comes just before "Without licences". There's none if no release is needed.
+- The gate setting is the smallest whole number of steps that meets the target and is within the outlet's limit. It's written with just the places that it needs, even with `--exact`.
+- What arrives at the gate setting is rounded down to its usual places, so it may look a little less than a target that has more.
 - The curve and its useless ranges stop at the most that the dam can release.
 - A description is refused if water flows in a circle or into the dam, if anything draws from the wetland, if no stretches lead from the dam to the wetland, or if a place has no way in or no way out.
 - Lines end with LF or CR LF. Any other line break inside a line is refused, even in a comment.
