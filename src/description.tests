@@ -195,3 +195,38 @@ test "a licence may have a user's name, but doesn't let a user draw from the wet
   expect complaint(licensed + "user u: at W, rank 1, takes up to 1, returns 100%")
     == "the wetland keeps what reaches it, so no stretch or user can draw from it"
 }
+
+fn dam_with(details: Str) -> Text { simple.replace("dam D", "dam D: {details}") }
+
+test "the dam may give its step, with or without its limit, and in either order" {
+  expect read(simple).gate_step is none
+
+  alone = read(dam_with("opens in steps of 2.5"))
+  expect alone.gate_step == ratio.parse_decimal("2.5") and alone.max_release is none
+
+  both = read(
+    dam_with(
+      each(
+        "opens in steps of 50, releases at most 900",
+        "releases at most 900, opens in steps of 50",
+      )
+    )
+  )
+  expect both.gate_step == ratio.whole(50) and both.max_release == ratio.whole(900)
+}
+
+test "a bad step is refused like any other line" {
+  zero = each("0", "0.00")
+  expect complaint(dam_with("opens in steps of {zero}"))
+    == "line 1: expected a step above zero, not \"{zero}\""
+
+  bad = each("-50", "5%", "1/2", "fifty", "50 ML/day")
+  expect complaint(dam_with("opens in steps of {bad}"))
+    == "line 1: expected an amount such as 1500 or 2.5, not \"{bad}\""
+  expect complaint(dam_with("opens in steps of 1,000"))
+    == "line 1: write numbers without commas, as in 1500 or 2.5"
+  expect complaint(dam_with("opens in steps of"))
+    == "line 1: \"opens in steps of\" isn't something that this dam can have"
+  expect complaint(dam_with("opens in steps of 5, opens in steps of 5"))
+    == "line 1: \"opens in steps of\" is given twice"
+}

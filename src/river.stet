@@ -3,6 +3,7 @@ import graph
 import ./ratio { Ratio }
 
 pub type Amount = Ratio where not it.is_negative()
+pub type Step = Ratio where it.is_positive()
 pub type Share = Ratio where not it.is_negative() and not ratio.one().is_below(it)
 
 // A position in `River.places`.
@@ -42,6 +43,7 @@ pub data River {
   flow_order: List<Place>,
   dam: Place,
   max_release: Amount?,
+  gate_step: Step?,  // The gates only open by whole numbers of this.
   wetland: Place,
   target: Amount,
   stretches: List<Stretch>,

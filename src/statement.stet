@@ -2,7 +2,7 @@
 // a keyword, a name, and details that each begin with a label.
 import unicode
 import ./ratio
-import ./river { Amount, Share }
+import ./river { Amount, Share, Step }
 
 // Something wrong in a description, in words for its author.
 pub data Mistake { message: Text }
@@ -73,6 +73,10 @@ pub fn Statement.finish(self) {
 pub fn amount(text: Str) -> Amount {
   ratio.parse_decimal(text)
     else fail mistake("expected an amount such as 1500 or 2.5, not \"{text}\"")
+}
+
+pub fn step(text: Str) -> Step {
+  Step.of(amount(text)) else fail mistake("expected a step above zero, not \"{text}\"")
 }
 
 fn parse_percentage(text: Str) -> Share? {
