@@ -1,6 +1,7 @@
 // The relation between release and arrival, as straight segments that join end to end.
 import ./line { Line }
 import ./ratio { Ratio }
+import ./river { Step }
 
 // Both ends belong to a segment, and one with no end goes on forever.
 pub data Segment {
@@ -71,6 +72,13 @@ fn Segment.smallest_release(self, target: Ratio) -> Ratio? {
   }
 
   if @covers(crossing) { crossing } else { none }
+}
+
+// The same, for a release that has to be a whole number of steps.
+pub fn Segment.smallest_setting(self, target: Ratio, step: Step) -> Ratio? {
+  release = try @smallest_release(target)
+  setting = release.rounded_up_to(step)
+  if @covers(setting) and @arrival.is_enough_at(target, setting) { setting } else { none }
 }
 
 // Reads the curve backward, from an arrival to a release. It needn't rise all the way.

@@ -249,3 +249,15 @@ pub fn release_to_set(sample: Sample, smallest: Ratio, promised: Ratio) -> Text 
   roughly = smallest.rounded(usual, :floor).to_fixed(usual).with_commas()
   "about {roughly} ML/day (exactly {smallest})"
 }
+
+// Opens the gates a step at a time from shut, up to this many steps, until the target is met.
+pub fn gate_setting(sample: Sample, step: Ratio, tries: Size) -> Ratio? {
+  for count in 0..=tries {
+    setting = step.times(ratio.whole(count))
+    if sample.allows(setting) and not outcome(sample, setting).arrival.is_below(sample.target) {
+      return setting
+    }
+  }
+
+  none
+}

@@ -127,7 +127,7 @@ pub spec fn is_within_outlet(river: River, release: Ratio) -> Bool {
   if river.max_release is some(most) { release.is_at_most(most) }
 }
 
-fn can_release(river: River, release: Ratio) -> Bool {
+pub fn can_release(river: River, release: Ratio) -> Bool {
   claim result == is_within_outlet(river, release)
 
   not (river.max_release is some(most) and most.is_below(release))

@@ -213,6 +213,15 @@ proof fn ceiling_is_just_above(value: Ratio, rounded: Ratio, units: Int, per_one
   claim rounded.is_just_above(value)
 }
 
+// Rounds up to a whole number of steps.
+pub fn Ratio.rounded_up_to(self, step: Ratio) -> Ratio {
+  require step.is_positive()
+
+  count = @numerator.mul(step.denominator).div_rounded(@denominator.mul(step.numerator), :ceiling)
+    else panic("a step is never zero")
+  fraction(count.mul(step.numerator), step.denominator)
+}
+
 // Writes the nearest number that has this many decimal places, such as 1234.50.
 pub fn Ratio.to_fixed(self, places: Size) -> Text {
   units = @in_units(places, :half_up)

@@ -46,3 +46,10 @@ test "rounding" {
   expect of(1, 3000).rounded_up(of(1, 3000).decimal_places()) == of(34, 100_000)
   expect of(1, 3).rounded_up(4) == of(3334, 10_000)
 }
+
+test "rounding up to a whole number of steps" {
+  expect of(1000, 9).rounded_up_to(of(5, 2)) == of(225, 2)
+  expect of(225, 2).rounded_up_to(of(5, 2)) == of(225, 2)
+  expect of(1, 1000).rounded_up_to(whole(50)) == whole(50)
+  expect zero().rounded_up_to(whole(50)) == zero()
+}

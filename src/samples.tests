@@ -13,6 +13,7 @@ pub data Licence { name: Text, rank: Int, protects: Ratio? }
 pub data Sample {
   place_count: Size,
   max_release: Ratio?,
+  gate_step: Ratio? = none,
   target: Ratio,
   stretches: List<Stretch> = [],
   inflows: List<Inflow> = [],
@@ -79,8 +80,11 @@ fn Sample.add_user(edit self, edit rng: random.Rng) {
 fn decimal(value: Ratio) -> Text { value.to_fixed(20).without_trailing_zeros() }
 fn percent(share: Ratio) -> Text { "{decimal(share.times(ratio.whole(100)))}%" }
 
-fn dam_line(max_release: Ratio?) -> Text {
-  max_release.map(most => "dam P0: releases at most {decimal(most)}") else "dam P0"
+fn dam_line(max_release: Ratio?, gate_step: Ratio?) -> Text {
+  var details = List<Text>()
+  if max_release is some(most) { details.push("releases at most {decimal(most)}") }
+  if gate_step is some(step) { details.push("opens in steps of {decimal(step)}") }
+  if details.is_empty() { "dam P0" } else { "dam P0: {details.join(", ")}" }
 }
 
 fn stretch_line(stretch: Stretch, names_share: Bool) -> Text {
@@ -107,7 +111,7 @@ fn user_line(user: User, names_own_place: Bool) -> Text {
 // Writes the lines in any order, and leaves out some of what may be left out.
 fn Sample.describe(self, edit rng: random.Rng) -> Text {
   var lines: List<Text> = [
-    dam_line(@max_release),
+    dam_line(@max_release, @gate_step),
     "wetland P{@wetland()}: needs {decimal(@target)}",
   ]
   for place in 0..@wetland() {
@@ -199,7 +203,13 @@ pub fn Sample.with_licences(self, seed: u32) -> Sample {
 pub fn draw_licensed(seed: u32) -> Sample { draw(seed, max_users: 5).with_licences(seed) }
 
 pub fn Sample.with_outlet(self, max_release: Ratio?) -> Sample {
-  Sample { ..self, max_release, text: @text.replace(dam_line(@max_release), dam_line(max_release)) }
+  text = @text.replace(dam_line(@max_release, @gate_step), dam_line(max_release, @gate_step))
+  Sample { ..self, max_release, text }
+}
+
+pub fn Sample.with_step(self, gate_step: Ratio) -> Sample {
+  text = @text.replace(dam_line(@max_release, @gate_step), dam_line(@max_release, gate_step))
+  Sample { ..self, gate_step, text }
 }
 
 pub fn Sample.with_target(self, target: Ratio) -> Sample {
