@@ -3,6 +3,7 @@ import io
 import system
 import ./comparison
 import ./description
+import ./gates
 import ./plan
 import ./report
 
@@ -32,8 +33,10 @@ fn main() -> u8 {
   text = input.utf8() else return complain(bad_input, "the description isn't UTF-8 text")
   river = description.read(text) catch e { return complain(bad_input, e.message) }
   answer = plan.make(river)
+  advice = gates.advise(river, answer)
   compared = comparison.make(river, answer)
-  output = report.write(river, answer, compared, if options.exact { :exact } else { :rounded })
+  precision: report.Precision = if options.exact { :exact } else { :rounded }
+  output = report.write(river, answer, advice, compared, precision)
   io.with_stdout(add => add(output)) catch e {
     return complain(output_lost, "the output is incomplete: {e}")
   }

@@ -3,6 +3,7 @@ import big { Nat }
 import unicode
 import ./comparison { Comparison }
 import ./curve { Segment }
+import ./gates { Advice }
 import ./limits { Limit }
 import ./plan { Plan }
 import ./ratio { Ratio }
@@ -12,10 +13,18 @@ pub type Precision = rounded | exact
 
 type Report { river: read River, plan: read Plan, precision: Precision }
 
-pub fn write(river: River, answer: Plan, compared: Comparison?, precision: Precision) -> Text {
+pub fn write(
+  river: River,
+  answer: Plan,
+  advice: Advice?,
+  compared: Comparison?,
+  precision: Precision,
+) -> Text {
   report = Report { river, plan: answer, precision }
   sections = [
-    report.headline() + (compared.map(found => report.outlook(found)) else ""),
+    report.headline()
+      + (advice.map(found => report.gate_setting(found)) else "")
+      + (compared.map(found => report.outlook(found)) else ""),
     report.balance(),
     report.users(),
     report.licences(),
@@ -39,7 +48,7 @@ fn Report.rounded_down(self, value: Ratio) -> Text {
   "{@figure(shown)} {@river.unit}"
 }
 
-// Repeats a number from the description, with all of its decimal places.
+// Writes a number from the description, or a multiple of one, with all of its decimal places.
 fn Report.as_given(self, value: Ratio) -> Text {
   var places = 0
   while value.rounded(places, :down) != value { places += 1 }
@@ -101,6 +110,11 @@ fn Report.headline(self) -> Text {
 
   "The target of {target} at {wetland} can't be reached.\n{causes}"
     + "The most that can arrive is {@rounded_down(@plan.goal)}, from a release of {release}.\n"
+}
+
+fn Report.gate_setting(self, advice: Advice) -> Text {
+  :set_to(setting, arrival) = advice else return "No gate setting meets the target.\n"
+  "Set the gates to {@as_given(setting)} to meet the target: {@rounded_down(arrival)} will arrive.\n"
 }
 
 fn Report.outlook(self, compared: Comparison) -> Text {

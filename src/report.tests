@@ -5,7 +5,8 @@ import ./samples
 fn written(text: Str, precision: Precision) -> Text {
   described = description.read(text)
   answer = plan.make(described)
-  write(described, answer, comparison.make(described, answer), precision)
+  advice = gates.advise(described, answer)
+  write(described, answer, advice, comparison.make(described, answer), precision)
 }
 
 fn headline(text: Str) -> Text { written(text, :rounded).cut_text("\n\n").0 }
@@ -554,4 +555,64 @@ test "a take that changes by too little to show is still listed, in the descript
       User  Without   With
       farm    10.00  10.00
     """
+}
+
+test "a gate setting has just the places that it needs, and both figures are in the unit" {
+  rest = "\nunit GL\nwetland W: needs 0.001\nstretch s: from D, to W, loses 10%"
+  expect headline("dam D: opens in steps of 0.000750" + rest).lines()[1]
+    == "Set the gates to 0.0015 GL to meet the target: 0.0013 GL will arrive."
+  expect sections("dam D: opens in steps of 1234.50" + rest)[0].lines()[1]
+    == "Set the gates to 1,234.5 GL to meet the target: 22221/20 GL will arrive."
+}
+
+test "what arrives at a gate setting is rounded down, even below a target that has more places" {
+  expect headline("dam D: opens in steps of 0.003\nwetland W: needs 1.007\nstretch s: from D, to W")
+      .lines()[1]
+    == "Set the gates to 1.008 ML/day to meet the target: 1.00 ML/day will arrive."
+}
+
+test "no gate setting may meet a target that a release does" {
+  expect headline("""
+    dam D: releases at most 120, opens in steps of 50
+    wetland W: needs 100
+    stretch s: from D, to W, loses 10%
+    """)
+    == """
+      Release 111.12 ML/day from D to get 100 ML/day to W.
+      No gate setting meets the target.
+      """
+}
+
+// In halves, so that a step is sometimes a whole number and sometimes isn't.
+type Halves = Size where 1 <= it <= 30
+
+test "a step adds one true line, before any about licences, and changes nothing else" (
+  seed: u32,
+  halves: Halves,
+) {
+  set_time_limit(120s)
+  sample = each(samples.draw(seed), samples.draw_licensed(seed), samples.draw_peaked(seed, false))
+  step = ratio.whole(halves).over(ratio.whole(2))
+  precision = each(Precision.all)
+  before = written(sample.text, precision)
+  after = written(sample.with_step(step).text, precision)
+  if before.starts_with("No release is needed") {
+    expect after == before
+    return
+  }
+
+  var lines = after.lines()
+  line = lines.remove(headline(sample.text).cut_text("\nWithout licences").0.lines().size)
+  expect lines == before.lines()
+  if line == "No gate setting meets the target." { return }
+
+  setting = number_after(line, "Set the gates to ") else panic("the line gives a setting")
+  promised = number_after(line, "to meet the target: ") else panic("the line gives an arrival")
+  arrival = model.outcome(sample, setting).arrival
+  expect setting.over(step).denominator.to_int() == 1 and sample.allows(setting)
+  expect not arrival.is_below(sample.target)
+  expect promised == match precision {
+    :exact => arrival
+    :rounded => arrival.rounded(arrival.decimal_places(), :floor)
+  }
 }
