@@ -752,3 +752,284 @@ test "a licence without a rank is refused" with scenarios {
       == CommandResult { exit_code: 2, stderr: "wetland: line 4: this licence needs \"rank …\"\n" }
   })
 }
+
+test "users take all of the extra that a gate setting releases" with scenarios {
+  river = """
+    dam Wyangala: releases at most 2600, opens in steps of 50
+    wetland Great Cumbung Swamp: needs 400
+    stretch Cowra reach: from Wyangala, to Cowra, loses 2%
+    stretch Forbes reach: from Cowra, to Forbes, loses 5%
+    stretch Jemalong reach: from Forbes, to Jemalong, loses 3%
+    stretch Island Creek: from Jemalong, to Condobolin, carries 30%, spills 100% above 600, loses 14%
+    stretch Condobolin reach: from Jemalong, to Condobolin, loses 8%
+    stretch Brewster reach: from Condobolin, to Willandra Weir, loses 12%
+    stretch Willandra Creek: from Willandra Weir, to Willandra, carries 8%, loses 40%
+    stretch Hillston reach: from Willandra Weir, to Hillston, spills 35% above 2400, loses 6%
+    stretch Booligal reach: from Hillston, to Booligal, spills 45% above 1200, loses 18%
+    stretch Corrong reach: from Booligal, to Great Cumbung Swamp, spills 100% above 700, loses 22%
+    end Willandra
+    inflow Belubula: at Forbes, brings 60
+    user Cowra town: at Cowra, rank 1, takes up to 12, returns 35%
+    user Forbes town: at Forbes, rank 1, takes up to 10, returns 35%
+    user Hillston town: at Hillston, rank 1, takes up to 3
+    user Willandra stock: at Willandra, rank 1, takes up to 20
+    user Hillston citrus: at Hillston, rank 2, takes up to 120
+    user Jemalong Irrigation: at Jemalong, rank 3, takes up to 600, returns 8% to Condobolin
+    user Condobolin cotton: at Condobolin, rank 3, takes up to 350
+    user Hillston cotton: at Hillston, rank 3, takes up to 500
+    licence Swamp reserve: rank 2
+    """
+  report = """
+    Release 1,157.76 ML/day from Wyangala to get 400 ML/day to Great Cumbung Swamp.
+    Set the gates to 1,200 ML/day to meet the target: 400.00 ML/day will arrive.
+    Without licences, it would take 3,067.56 ML/day.
+
+    Where the water goes (ML/day)
+        Released from Wyangala            1,157.76
+        Flowing in from Belubula             60.00
+      Total in                            1,217.76
+        Delivered to Great Cumbung Swamp    400.00
+        Consumed by Cowra town                7.80
+        Consumed by Forbes town               6.50
+        Consumed by Hillston town             3.00
+        Consumed by Hillston citrus         120.00
+        Consumed by Willandra stock          20.00
+        Lost along Cowra reach               23.16
+        Lost along Forbes reach              56.34
+        Lost along Jemalong reach            33.72
+        Lost along Island Creek              45.79
+        Lost along Condobolin reach          61.05
+        Lost along Brewster reach           118.01
+        Lost along Willandra Creek           27.69
+        Lost along Hillston reach            47.77
+        Lost along Booligal reach           112.57
+        Lost along Corrong reach            112.82
+        Lost past the end at Willandra       21.54
+      Total out                           1,217.76
+
+    Users (ML/day)
+      Rank  User                 Entitlement   Takes  Returns
+         1  Cowra town                 12.00   12.00     4.20
+         1  Forbes town                10.00   10.00     3.50
+         1  Hillston town               3.00    3.00     0.00
+         1  Willandra stock            20.00   20.00     0.00
+         2  Hillston citrus           120.00  120.00     0.00
+         3  Jemalong Irrigation       600.00    0.00     0.00
+         3  Condobolin cotton         350.00    0.00     0.00
+         3  Hillston cotton           500.00    0.00     0.00
+
+    Licences (ML/day)
+      Rank  Licence        Covers    Gets
+         2  Swamp reserve  400.00  400.00
+
+    Takes that the licences change (ML/day)
+      User                 Without  With
+      Jemalong Irrigation   600.00  0.00
+      Condobolin cotton      16.71  0.00
+      Hillston cotton       237.33  0.00
+
+    Release and arrival (ML/day). Gain is the share of extra water that arrives.
+                   Release           Arrival    Gain  Some of the extra is
+             0.00 to 12.24              0.00   0.00%  taken by Cowra town, Willandra stock, Hillston citrus
+           12.24 to 148.91              0.00   0.00%  taken by Willandra stock, Hillston citrus
+          148.91 to 531.76    0.00 to 151.80  39.65%  taken by Willandra stock
+        531.76 to 1,157.76  151.80 to 400.00  39.65%
+      1,157.76 to 1,763.23            400.00   0.00%  taken by Jemalong Irrigation
+      1,763.23 to 2,192.91            400.00   0.00%  taken by Condobolin cotton
+      2,192.91 to 2,600.00            400.00   0.00%  taken by Hillston cotton
+
+    Where extra water achieves nothing (ML/day)
+                   Release  Arrival          Extra water is
+            0.00 to 148.91  stays at 0.00    taken by Cowra town, Willandra stock, Hillston citrus
+      1,157.76 to 2,600.00  stays at 400.00  taken by Jemalong Irrigation, Condobolin cotton, Hillston cotton
+
+    Figures are rounded, and the release at the top is rounded up. --exact gives fractions.
+    """
+  expect_report("", river, exit_code: 0, report)
+}
+
+test "a release that's a whole number of steps stays as it is" with scenarios {
+  river = """
+    dam Top Dam: opens in steps of 25
+    wetland The Marsh: needs 100
+    stretch Gorge: from Top Dam, to The Marsh, loses 20%
+    """
+  report = """
+    Release 125.00 ML/day from Top Dam to get 100 ML/day to The Marsh.
+    Set the gates to 125 ML/day to meet the target: 100.00 ML/day will arrive.
+
+    Where the water goes (ML/day)
+        Released from Top Dam   125.00
+      Total in                  125.00
+        Delivered to The Marsh  100.00
+        Lost along Gorge         25.00
+      Total out                 125.00
+
+    Release and arrival (ML/day). Gain is the share of extra water that arrives.
+          Release      Arrival    Gain  Some of the extra is
+      0.00 and up  0.00 and up  80.00%
+
+    There's no range where extra water achieves nothing.
+
+    Figures are rounded, and the release at the top is rounded up. --exact gives fractions.
+    """
+  expect_report("", river, exit_code: 0, report)
+}
+
+test "--exact gives the arrival as a fraction, but not the gate setting" with scenarios {
+  river = """
+    dam Top Dam: opens in steps of 2.5, releases at most 900
+    wetland The Marsh: needs 100
+    stretch Gorge: from Top Dam, to The Marsh, loses 10%
+    """
+  report = """
+    Release 1000/9 ML/day from Top Dam to get 100 ML/day to The Marsh.
+    Set the gates to 112.5 ML/day to meet the target: 405/4 ML/day will arrive.
+
+    Where the water goes (ML/day)
+        Released from Top Dam   1000/9
+      Total in                  1000/9
+        Delivered to The Marsh     100
+        Lost along Gorge         100/9
+      Total out                 1000/9
+
+    Release and arrival (ML/day). Gain is the share of extra water that arrives.
+       Release   Arrival  Gain  Some of the extra is
+      0 to 900  0 to 810   90%
+
+    There's no range where extra water achieves nothing.
+    """
+  expect_report("--exact", river, exit_code: 0, report)
+}
+
+test "the gate setting is rounded from the exact release, and not from its figure" with scenarios {
+  river = """
+    dam Top Dam: opens in steps of 0.001
+    wetland The Marsh: needs 100
+    stretch Gorge: from Top Dam, to The Marsh, loses 10%
+    """
+  report = """
+    Release 111.12 ML/day from Top Dam to get 100 ML/day to The Marsh.
+    Set the gates to 111.112 ML/day to meet the target: 100.00 ML/day will arrive.
+
+    Where the water goes (ML/day)
+        Released from Top Dam   111.11
+      Total in                  111.11
+        Delivered to The Marsh  100.00
+        Lost along Gorge         11.11
+      Total out                 111.11
+
+    Release and arrival (ML/day). Gain is the share of extra water that arrives.
+          Release      Arrival    Gain  Some of the extra is
+      0.00 and up  0.00 and up  90.00%
+
+    There's no range where extra water achieves nothing.
+
+    Figures are rounded, and the release at the top is rounded up. --exact gives fractions.
+    """
+  expect_report("", river, exit_code: 0, report)
+}
+
+test "what arrives at the gate setting is rounded down, after a spill" with scenarios {
+  river = """
+    dam Top Dam: opens in steps of 50
+    wetland The Marsh: needs 100
+    stretch Gorge: from Top Dam, to The Marsh, spills 40% above 120, loses 11.11%
+    """
+  report = """
+    Release 112.50 ML/day from Top Dam to get 100 ML/day to The Marsh.
+    Set the gates to 150 ML/day to meet the target: 122.66 ML/day will arrive.
+
+    Where the water goes (ML/day)
+        Released from Top Dam   112.50
+      Total in                  112.50
+        Delivered to The Marsh  100.00
+        Lost along Gorge         12.50
+      Total out                 112.50
+
+    Release and arrival (ML/day). Gain is the share of extra water that arrives.
+             Release         Arrival    Gain  Some of the extra is
+      0.00 to 120.00  0.00 to 106.67  88.89%
+       120.00 and up   106.67 and up  53.33%  spilled from Gorge
+
+    There's no range where extra water achieves nothing.
+
+    Figures are rounded, and the release at the top is rounded up. --exact gives fractions.
+    """
+  expect_report("", river, exit_code: 0, report)
+}
+
+test "no gate setting meets a target that can't be reached" with scenarios {
+  river = """
+    dam Top Dam: opens in steps of 50
+    wetland The Marsh: needs 100
+    stretch Narrows: from Top Dam, to The Marsh, spills 100% above 100, loses 10%
+    """
+  report = """
+    The target of 100 ML/day at The Marsh can't be reached.
+    Limiting stretch: Narrows, from Top Dam to The Marsh, spills everything above 100 ML/day.
+    The most that can arrive is 90.00 ML/day, from a release of 100.00 ML/day.
+    No gate setting meets the target.
+
+    Where the water goes (ML/day)
+        Released from Top Dam   100.00
+      Total in                  100.00
+        Delivered to The Marsh   90.00
+        Lost along Narrows       10.00
+      Total out                 100.00
+
+    Release and arrival (ML/day). Gain is the share of extra water that arrives.
+             Release        Arrival    Gain  Some of the extra is
+      0.00 to 100.00  0.00 to 90.00  90.00%
+       100.00 and up          90.00   0.00%  spilled from Narrows
+
+    Where extra water achieves nothing (ML/day)
+            Release  Arrival         Extra water is
+      100.00 and up  stays at 90.00  spilled from Narrows
+
+    Figures are rounded, and the release at the top is rounded up. --exact gives fractions.
+    """
+  expect_report("", river, exit_code: 1, report)
+}
+
+test "there's no gate setting if no release is needed" with scenarios {
+  river = """
+    dam Top Dam: opens in steps of 50
+    wetland The Marsh: needs 100
+    stretch Gorge: from Top Dam, to The Marsh, loses 10%
+    inflow Spring: at The Marsh, brings 120
+    """
+  report = """
+    No release is needed: The Marsh gets its 100 ML/day without one.
+
+    Where the water goes (ML/day)
+        Released from Top Dam     0.00
+        Flowing in from Spring  120.00
+      Total in                  120.00
+        Delivered to The Marsh  120.00
+      Total out                 120.00
+
+    Release and arrival (ML/day). Gain is the share of extra water that arrives.
+          Release        Arrival    Gain  Some of the extra is
+      0.00 and up  120.00 and up  90.00%
+
+    There's no range where extra water achieves nothing.
+
+    Figures are rounded, and the release at the top is rounded up. --exact gives fractions.
+    """
+  expect_report("", river, exit_code: 0, report)
+}
+
+test "a step of zero is refused" with scenarios {
+  river = """
+    dam Top Dam: opens in steps of 0
+    wetland The Marsh: needs 100
+    stretch Gorge: from Top Dam, to The Marsh
+    """
+  with_tool(() => {
+    expect run_command("", input: river) == CommandResult {
+      exit_code: 2,
+      stderr: "wetland: line 1: expected a step above zero, not \"0\"\n",
+    }
+  })
+}
