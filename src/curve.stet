@@ -74,10 +74,34 @@ fn Segment.smallest_release(self, target: Ratio) -> Ratio? {
   if @covers(crossing) { crossing } else { none }
 }
 
-// The same, for a release that has to be a whole number of steps.
+proof fn delivers_between(segment: Segment, target: Ratio, low: Ratio, middle: Ratio, high: Ratio) {
+  require segment.delivers(target, low), segment.delivers(target, high)
+  require low.is_at_most(middle), middle.is_at_most(high)
+  claim segment.delivers(target, middle)
+
+  ratio.order_is_transitive(segment.start, low, middle)
+  if segment.end is some(end) { ratio.order_is_transitive(middle, high, end) }
+  line.reaching_follows_slope(segment.arrival, target, low, middle)
+  line.reaching_follows_slope(segment.arrival, target, middle, high)
+}
+
+// Returns the smallest release in this segment that's enough, and is a whole number of steps.
 pub fn Segment.smallest_setting(self, target: Ratio, step: Step) -> Ratio? {
+  claim if result is some(found) { found.is_multiple_of(step) and @delivers(target, found) }
+  claim every other: Ratio {
+    if other.is_multiple_of(step) and @delivers(target, other) {
+      result is some(found) and found.is_at_most(other)
+    }
+  }
+
   release = try @smallest_release(target)
   setting = release.rounded_up_to(step)
+  prove every other: Ratio {
+    if other.is_multiple_of(step) and @delivers(target, other) { @delivers(target, setting) }
+  } by {
+    delivers_between(self, target, release, setting, other)
+  }
+
   if @covers(setting) and @arrival.is_enough_at(target, setting) { setting } else { none }
 }
 

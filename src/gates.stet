@@ -1,5 +1,6 @@
 // Chooses a setting for gates that only open in whole steps.
 import ./curve { Segment }
+import ./laws
 import ./plan { Plan }
 import ./ratio { Ratio }
 import ./river { River, Step }
@@ -9,11 +10,58 @@ pub type Advice = set_to(setting: Ratio, arrival: Ratio) | no_setting
 // This is nearly always the smallest release, rounded up. But that may be past a peak, and then a
 // later segment has to meet the target.
 fn smallest_setting(segments: [Segment], target: Ratio, step: Step) -> Ratio? {
-  ratio.least(segments.filter_map(segment => segment.smallest_setting(target, step)))
+  claim if result is some(found) { found.is_multiple_of(step) }
+  claim every segment in segments {
+    every other: Ratio {
+      if other.is_multiple_of(step) and segment.delivers(target, other) {
+        result is some(found) and found.is_at_most(other)
+      }
+    }
+  }
+
+  candidates = segments.filter_map(segment => segment.smallest_setting(target, step))
+  lowest = ratio.least(candidates)
+  prove every segment in segments {
+    every other: Ratio {
+      if other.is_multiple_of(step) and segment.delivers(target, other) {
+        lowest is some(found) and found.is_at_most(other)
+      }
+    }
+  } by {
+    if segment.smallest_setting(target, step) is some(own) and lowest is some(found) {
+      ratio.order_is_transitive(found, own, other)
+    }
+  }
+
+  lowest
 }
 
 // Returns none if there's no step, or if no release is needed.
 pub fn advise(river: River, answer: Plan) -> Advice? {
+  claim (result is none)
+    == (river.gate_step is none or (answer.verdict is :reached and answer.release.is_zero()))
+
+  // The dam can make the setting, and it meets the target.
+  claim if result is some(:set_to(setting, _)) {
+    river.gate_step is some(step)
+      and setting.is_multiple_of(step)
+      and plan.is_within_outlet(river, setting)
+      and laws.is_enough(river, setting, river.target)
+  }
+
+  claim if result is some(:set_to(setting, arrival)) { laws.arrives(river, setting, arrival) }
+
+  // By the plan's curve, no smaller setting would do, and there's only none if none would.
+  claim if result is some(found) and river.gate_step is some(step) and answer.verdict is :reached {
+    every segment in answer.segments {
+      every other: Ratio {
+        if other.is_multiple_of(step) and segment.delivers(river.target, other) {
+          found is :set_to(setting, _) and setting.is_at_most(other)
+        }
+      }
+    }
+  }
+
   step = try river.gate_step
   if answer.verdict is not :reached { return :no_setting }
   if answer.release.is_zero() { return none }

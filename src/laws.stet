@@ -229,3 +229,12 @@ pub spec fn is_enough(river: River, release: Ratio, goal: Ratio) -> Bool {
       and delivers(books, goal)
   }
 }
+
+// Whether this release, shared by rank, gets exactly that much to the wetland.
+pub spec fn arrives(river: River, release: Ratio, arrival: Ratio) -> Bool {
+  any books: Accounts {
+    are_kept(books, river, release)
+      and honors_ranks(books, river, release)
+      and measures(books.delivered, arrival, books.drops_per_unit)
+  }
+}

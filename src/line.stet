@@ -96,10 +96,11 @@ proof fn signs_follow(after: Int, before: Int, p: Int, q: Int, slope: Int, scale
   require p > 0, q > 0, scale > 0, after * p - before * q == slope * scale * gap
   claim if before == 0 and slope > 0 { (after >= 0) == (gap >= 0) }
   claim if slope <= 0 and gap >= 0 and after >= 0 { before >= 0 }
+  claim if slope >= 0 and gap >= 0 and before >= 0 { after >= 0 }
 }
 
-// A rising line reaches a value from where it crosses it, and a line that doesn't rise never starts
-// to.
+// A rising line reaches a value from where it crosses it. A line that doesn't rise never starts to,
+// and one that doesn't fall never stops.
 pub proof fn reaching_follows_slope(line: Line, value: Ratio, from: Ratio, to: Ratio) {
   claim if line.slope.top() > 0 and value.equals(line.top_at(from), line.bottom_at(from)) {
     line.reaches(value, to) == from.is_at_most(to)
@@ -107,6 +108,10 @@ pub proof fn reaching_follows_slope(line: Line, value: Ratio, from: Ratio, to: R
 
   claim if line.slope.top() <= 0 and from.is_at_most(to) and line.reaches(value, to) {
     line.reaches(value, from)
+  }
+
+  claim if line.slope.top() >= 0 and from.is_at_most(to) and line.reaches(value, from) {
+    line.reaches(value, to)
   }
 
   // From one release to the other, the surplus changes by the slope times the gap between them.

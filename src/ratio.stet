@@ -213,13 +213,47 @@ proof fn ceiling_is_just_above(value: Ratio, rounded: Ratio, units: Int, per_one
   claim rounded.is_just_above(value)
 }
 
+// Whether this is a whole number of steps.
+pub spec fn Ratio.is_multiple_of(self, step: Ratio) -> Bool {
+  any count: Integer { @equals(count.value() * step.top(), step.bottom()) }
+}
+
 // Rounds up to a whole number of steps.
 pub fn Ratio.rounded_up_to(self, step: Ratio) -> Ratio {
   require step.is_positive()
+  claim result.is_multiple_of(step) and @is_at_most(result)
+  claim every other: Ratio {
+    if other.is_multiple_of(step) and @is_at_most(other) { result.is_at_most(other) }
+  }
 
   count = @numerator.mul(step.denominator).div_rounded(@denominator.mul(step.numerator), :ceiling)
     else panic("a step is never zero")
-  fraction(count.mul(step.numerator), step.denominator)
+  found = fraction(count.mul(step.numerator), step.denominator)
+  prove every other: Ratio {
+    every others: Integer {
+      if other.equals(others.value() * step.top(), step.bottom()) and @is_at_most(other) {
+        found.is_at_most(other)
+      }
+    }
+  } by {
+    ceiling_is_least(self, step, found, count.value(), other, others.value())
+  }
+
+  found
+}
+
+// If one step fewer than `low` is below the value, any steps that reach it come to at least `low`.
+proof fn ceiling_is_least(value: Ratio, step: Ratio, low: Ratio, m: Int, high: Ratio, n: Int) {
+  require step.top() > 0, (m - 1) * step.top() * value.bottom() < value.top() * step.bottom()
+  require low.equals(m * step.top(), step.bottom()), high.equals(n * step.top(), step.bottom())
+  require value.is_at_most(high)
+  claim low.is_at_most(high)
+
+  prove value.top() * step.bottom() <= n * step.top() * value.bottom()
+  prove m <= n
+  prove m * step.top() * high.bottom() <= high.top() * step.bottom()
+
+  cross_multiply(low.top(), low.bottom(), m * step.top(), step.bottom(), high.top(), high.bottom())
 }
 
 // Writes the nearest number that has this many decimal places, such as 1234.50.
