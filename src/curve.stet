@@ -79,8 +79,6 @@ proof fn delivers_between(segment: Segment, target: Ratio, low: Ratio, middle: R
   require low.is_at_most(middle), middle.is_at_most(high)
   claim segment.delivers(target, middle)
 
-  ratio.order_is_transitive(segment.start, low, middle)
-  if segment.end is some(end) { ratio.order_is_transitive(middle, high, end) }
   line.reaching_follows_slope(segment.arrival, target, low, middle)
   line.reaching_follows_slope(segment.arrival, target, middle, high)
 }

@@ -250,10 +250,7 @@ proof fn ceiling_is_least(value: Ratio, step: Ratio, low: Ratio, m: Int, high: R
   claim low.is_at_most(high)
 
   prove value.top() * step.bottom() <= n * step.top() * value.bottom()
-  prove m <= n
   prove m * step.top() * high.bottom() <= high.top() * step.bottom()
-
-  cross_multiply(low.top(), low.bottom(), m * step.top(), step.bottom(), high.top(), high.bottom())
 }
 
 // Writes the nearest number that has this many decimal places, such as 1234.50.
