@@ -28,3 +28,9 @@ code=0
 sed 's/^dam P0$/dam P0: releases at most 1000/' river | "$PROGRAM" > out || code=$?
 test "$code" = 1
 grep -q '^Limiting stretch: the outlet of P0 passes at most 1,000 ML/day' out
+
+# A step adds its line, and changes nothing else.
+sed 's/^dam P0$/dam P0: opens in steps of 50/' river | "$PROGRAM" --exact > stepped
+sed -n 2p stepped | grep -q '^Set the gates to [0-9,]*[05]0 ML/day to meet the target: '
+"$PROGRAM" --exact river > out
+sed 2d stepped | cmp - out
