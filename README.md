@@ -10,7 +10,7 @@ The first line is the answer, and [examples/marshes.txt](examples/marshes.txt) h
 
     Release 3,860.93 ML/day from Burrendong to get 1,500 ML/day to Macquarie Marshes.
 
-A release in the opening lines is rounded up, so you can set it just as it's printed. It gets up to ten more decimal places where the usual ones would deliver too little or, except after "it would take", pass the outlet's limit. If even that won't do, as at the very tip of a peak, it's given as `about 44.44 ML/day (exactly 400/9)`, and only the fraction is sure to be enough. The accounts are for the exact release.
+A release in the opening lines, other than a [gate setting](#gate-settings), is rounded up so that you can set it just as it's printed. It gets up to ten more decimal places where the usual ones would deliver too little or, except after "it would take", pass the outlet's limit. If even that won't do, as at the very tip of a peak, it's given as `about 44.44 ML/day (exactly 400/9)`, and only the fraction is sure to be enough. The accounts are for the exact release.
 
 All the arithmetic is in exact fractions, which `--exact` prints in place of rounded figures. The exit code is 0 if the target can be reached, 1 if it can't, 2 for bad input and 3 if the output couldn't be written.
 
@@ -18,7 +18,7 @@ All the arithmetic is in exact fractions, which `--exact` prints in place of rou
 Write one thing on each line, in any order. A line that begins with # is a comment, and numbers have no commas.
 
     unit ML/day
-    dam Top Dam: releases at most 900
+    dam Top Dam: releases at most 900, opens in steps of 50
     wetland The Marsh: needs 200
     stretch Gorge: from Top Dam, to Weir, loses 5%
     stretch Creek: from Weir, to Far Plain, carries 20%
@@ -32,7 +32,7 @@ Write one thing on each line, in any order. A line that begins with # is a comme
 | Line | What it means |
 |-|-|
 | `unit` | Optional. It only labels the figures, and is ML/day if it's left out. |
-| `dam` | Where the release enters. `releases at most` is optional. |
+| `dam` | Where the release enters. `releases at most` and `opens in steps of` are both optional, and come in either order. A step is an amount above zero. |
 | `wetland` | Where the target has to arrive. It keeps all that reaches it. |
 | `stretch` | Joins two places, which need no lines of their own. Where the river divides, each branch `carries` a share, and one may leave that out to carry the rest. Branches may join again. `spills` takes a share of the flow above a threshold out of the river, so 100% makes a hard limit. `loses` then takes a share of what's left. Both are optional. |
 | `end` | A place where the river runs off the map. |
@@ -41,6 +41,17 @@ Write one thing on each line, in any order. A line that begins with # is a comme
 | `licence` | Gives the wetland a rank for some of its target. `protects` is an amount as it arrives at the wetland, and is the whole target if it's left out. |
 
 Rank 1 is the most senior, and ranks hold along the whole river. The most senior user or licence gets all that any way of sharing could give them, then the next, and so on, and the wetland gets what's left as well. Equal ranks are served in the order of their lines. Where branches join again, more release can mean less arrival, and the curve shows that too.
+
+## Gate settings
+If the dam has a step, the opening lines get one more, which comes last or just before "Without licences":
+
+    Set the gates to 1,200 ML/day to meet the target: 400.00 ML/day will arrive.
+
+The setting is the exact release, rounded up to a whole number of steps. The arrival is for that setting, shared by rank, so users may take all of the extra. It's rounded down, or is a fraction with `--exact`. If no release is needed, there's no such line.
+
+Where more release means less arrival, that setting may deliver too little. You're then given the next one that meets the target, which may be far higher. If none does within the outlet's limit, the line is `No gate setting meets the target.` That can happen even though some release between two steps would do.
+
+The rest of the report and the exit code are still for the smallest release, without steps.
 
 ## Licences
 From the most senior down, each licence **covers** what it protects, or what's still uncovered of the target if that's less. What arrives fills the covers in that order, and a licence **gets** its part.
@@ -63,16 +74,18 @@ All of this is about a run that gives an answer. If a check fails, the program s
 - Each branch, spill, loss and return is just the share that the river gives it. No user takes more than their entitlement, or water that isn't there.
 - Licences use no water, and together they never get more than arrives.
 - The users and licences are put in order of rank, and that sorting keeps equal ranks in order. Placing a licence among the users by its line is only tested.
-- Each release that's rounded up for the opening lines is less than 0.01 above the exact one, and never below it. Rounding never takes it to a release that isn't enough. Except after "it would take", it stays within the outlet's limit.
+- Apart from a gate setting, each release that's rounded up for the opening lines is less than 0.01 above the exact one, and never below it. Rounding never takes it to a release that isn't enough. Except after "it would take", it stays within the outlet's limit.
 - Rounding a release passes over no figure that's safe by the curve, from the usual places up to ten more. That the opening lines then show that figure is only tested.
 - By the curve that was traced, no smaller release would reach the target, whether the dam can make it or needs a larger outlet. The target is called unreachable only if nothing that the dam can release reaches it on that curve, and the river is blamed only if no release at all does. Tracing the curve is only tested.
 - By the curve that was traced without licences, no smaller release than the exact one after "Without licences" would reach the target, and it's only said that none would if that's so.
+- A gate setting is a whole number of steps. If the target can be reached, then by the curve up to the outlet's limit, no smaller setting would meet it, and it's only said that none would if that's so. Cutting the curve off at that limit is only tested.
 - A stretch that's named as a limit is blocked in the way that's said. One that's called full really fills at some release, though that may be more than the dam can make, and no release gets more through it. If the outlet alone is named, it's too small for the release that's said to be needed.
 - Adding, subtracting, multiplying, dividing and ordering fractions is exact. Keeping them in their lowest terms, which is how equal ones are recognized, is only tested.
 
 **Checked on every run,** with a proof that no answer skips the check, and that passing it means what's said here:
 - The ranks are honored: however else the release were shared, no user or licence could get more unless one more senior got less. This covers the accounts, and each release in the opening lines. It doesn't cover the figure after "about", or the rest of the printed curve.
 - Each of those releases, followed down the river apart from the curve, delivers what's promised. For the release after "Without licences", both of these checks are on the river without them.
+- A gate setting is within the outlet's limit. Followed down the river with the ranks honored, it meets the target, and delivers exactly what's said to arrive, before that's rounded down.
 - Some release within the outlet's limit delivers what's said to be the most that can arrive without licences. That none delivers more is only tested.
 - Water counts as lost past an end only where no stretch leads on.
 - If the river is too small, at least one stretch is named, and every chain of stretches from the dam to the wetland has one of them.
@@ -85,12 +98,13 @@ All of this is about a run that gives an answer. If a check fails, the program s
 - That at any release, a user who outranks every licence takes just what they would with no licences, and the wetland gets no less.
 - That no stretch is named needlessly: each is below the dam, and water that got past it would reach the wetland, once the users below had all that they're entitled to.
 - That the outlet is named beside the river's stretches just when a larger one would deliver more, and that it never promises more than can arrive. The rivers include some whose arrival peaks and then falls for good. All that's proved is that the amount, before it's rounded down, is at least what arrives at each bend of the curve.
-- That each release in the opening lines is the first safe figure, or is given as "about" just when there's none. They're compared with the model's, also where the outlet is a hair from the release, or the target from a peak.
+- That a step changes nothing else in the report, nor the exit code, and that the line shows the setting and the arrival that were found. Both are compared with the model's, which opens the gates a step at a time, also near a peak.
+- That each other release in the opening lines is the first safe figure, or is given as "about" just when there's none. They're compared with the model's, also where the outlet is a hair from the release, or the target from a peak.
 - Reading the description, and printing the report. The proofs start from the river as it was read, and stop at the plan.
 
 A river of 100 stretches and 50 users takes a fraction of a second. One of 300 stretches and 150 users takes about 7 seconds, and one of 50 stretches and 1,500 users about 15 seconds and 400 MB. Twice the users take four times as long and as much memory, and 1,000 stretches in a row take over two minutes. With licences, the river is worked out both with and without them, which takes two or three times as long.
 
 ## Where things are
-In src/, `statement` and `description` read a `river`. `relation` states it as a linear program, which `simplex` solves for every release at once. `curve` reads the result backward from the target, and `accounts` follows that release downstream. `ranks` checks those accounts by the `prices` of the water, and `limits` finds what holds a river back. `plan` puts those together, `comparison` works them out again without licences, and `report` writes them out. A licence is kept among the river's users, as one at the wetland who returns all that they get, so the same code shares the water and checks the ranks for both.
+In src/, `statement` and `description` read a `river`. `relation` states it as a linear program, which `simplex` solves for every release at once. `curve` reads the result backward from the target, and `accounts` follows that release downstream. `ranks` checks those accounts by the `prices` of the water, and `limits` finds what holds a river back. `plan` puts those together, `gates` finds the setting on its curve, `comparison` works the river out again without licences, and `report` writes them out. A licence is kept among the river's users, as one at the wetland who returns all that they get, so the same code shares the water and checks the ranks for both.
 
 `laws` says what true accounts and honored ranks are, so read it to see what the claims mean. The longer proofs are in src/proofs/.
