@@ -98,7 +98,7 @@ All of this is about a run that gives an answer. If a check fails, the program s
 - That at any release, a user who outranks every licence takes just what they would with no licences, and the wetland gets no less.
 - That no stretch is named needlessly: each is below the dam, and water that got past it would reach the wetland, once the users below had all that they're entitled to.
 - That the outlet is named beside the river's stretches just when a larger one would deliver more, and that it never promises more than can arrive. The rivers include some whose arrival peaks and then falls for good. All that's proved is that the amount, before it's rounded down, is at least what arrives at each bend of the curve.
-- That a step changes nothing else in the report, nor the exit code, and that the line shows the setting and the arrival that were found. Both are compared with the model's, which opens the gates a step at a time, also near a peak.
+- That a step changes nothing else in the report, nor the exit code, and that the line shows the setting and the arrival that were found. Those two are compared with the model's, which opens the gates a step at a time, also near a peak.
 - That each other release in the opening lines is the first safe figure, or is given as "about" just when there's none. They're compared with the model's, also where the outlet is a hair from the release, or the target from a peak.
 - Reading the description, and printing the report. The proofs start from the river as it was read, and stop at the plan.
 

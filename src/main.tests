@@ -1033,3 +1033,15 @@ test "a step of zero is refused" with scenarios {
     }
   })
 }
+
+test "the exit code is still 0 if the target can be reached, but not by a gate setting"
+    with scenarios {
+  with_tool(() => {
+    river =
+      marshes.replace("releases at most 8000", "releases at most 8000, opens in steps of 9000")
+    report =
+      marshes_report.replace("Marshes.\n\n", "Marshes.\nNo gate setting meets the target.\n\n")
+    expect report != marshes_report
+    expect run_command("", input: river) == CommandResult { stdout: report }
+  })
+}
