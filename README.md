@@ -69,28 +69,39 @@ Only the dam's outlet, and the stretches that lead down from the dam, are named.
 ## How sure it is
 All of this is about a run that gives an answer. If a check fails, the program stops with a panic and prints none. That no valid river makes it do so is only tested.
 
+The proofs and checks are about the exact figures, for the river as the program read it. Reading your description and printing the report are only tested. Figures in the tables are rounded one by one, so without `--exact` they may not quite add up.
+
 **Proved:**
 - The accounts balance exactly, in all and at each place. Each user, stretch and inflow is in them just once.
 - Each branch, spill, loss and return is just the share that the river gives it. No user takes more than their entitlement, or water that isn't there.
 - Licences use no water, and together they never get more than arrives.
-- The users and licences are put in order of rank, and that sorting keeps equal ranks in order. Placing a licence among the users by its line is only tested.
-- Apart from a gate setting, each release that's rounded up for the opening lines is less than 0.01 above the exact one, and never below it. Rounding never takes it to a release that isn't enough. Except after "it would take", it stays within the outlet's limit.
-- Rounding a release passes over no figure that's safe by the curve, from the usual places up to ten more. That the opening lines then show that figure is only tested.
-- By the curve that was traced, no smaller release would reach the target, whether the dam can make it or needs a larger outlet. The target is called unreachable only if nothing that the dam can release reaches it on that curve, and the river is blamed only if no release at all does. Tracing the curve is only tested.
-- By the curve that was traced without licences, no smaller release than the exact one after "Without licences" would reach the target, and it's only said that none would if that's so.
-- A gate setting is a whole number of steps. If the target can be reached, then by the curve up to the outlet's limit, no smaller setting would meet it, and it's only said that none would if that's so. Cutting the curve off at that limit is only tested.
-- A stretch that's named as a limit is blocked in the way that's said. One that's called full really fills at some release, though that may be more than the dam can make, and no release gets more through it. If the outlet alone is named, it's too small for the release that's said to be needed.
-- Adding, subtracting, multiplying, dividing and ordering fractions is exact. Keeping them in their lowest terms, which is how equal ones are recognized, is only tested.
+- Users and licences are put in order of rank. That equal ranks go in the order of their lines is proved of the sorting, but where a licence's line falls among the users' is only tested.
+- A gate setting is a whole number of steps.
+- Any other release that's rounded up in the opening lines is less than 0.01 above the exact one, and never below it. Except after "it would take", it stays within the outlet's limit.
+- A stretch that's named as a limit is blocked in the way that's said, and no release gets more through it. One that's said to spill everything above a flow really reaches that flow, though perhaps only at a release that's more than the dam can make.
+- If the outlet alone is named, it's too small for the release that's said to be needed.
+- Adding, subtracting, multiplying, dividing and ordering fractions is exact. Telling whether two are equal is only tested.
+
+**Proved if the curve is right.** The program first works out the curve of release against arrival, and that work is only tested. Going by that curve:
+- No smaller release than the exact one would reach the target. That also holds after "it would take", with or without licences.
+- The target is called unreachable only if nothing that the dam can release would reach it.
+- The river's stretches are blamed, or it's said that without licences "no release would reach it", only if no release at all would.
+- No smaller gate setting would meet the target, and it's only said that none would if that's so. Cutting the curve off at the outlet's limit for this is only tested.
+- A release is rounded up to no more decimal places than it needs to be safe, from its usual places up to ten more. Safe means that it delivers what's promised and, except after "it would take", is within the outlet's limit.
 
 **Checked on every run,** with a proof that no answer skips the check, and that passing it means what's said here:
-- The ranks are honored: however else the release were shared, no user or licence could get more unless one more senior got less. This covers the accounts, and each release in the opening lines. It doesn't cover the figure after "about", or the rest of the printed curve.
-- Each of those releases, followed down the river apart from the curve, delivers what's promised. For the release after "Without licences", both of these checks are on the river without them.
-- A gate setting is within the outlet's limit. Followed down the river with the ranks honored, it meets the target, and delivers exactly what's said to arrive, before that's rounded down.
-- Some release within the outlet's limit delivers what's said to be the most that can arrive without licences. That none delivers more is only tested.
+- The ranks are honored: however else the release were shared, no user or licence could get more unless one more senior got less. This covers the accounts, and each release and gate setting in the opening lines. It doesn't cover the figure after "about", or the rest of the printed curve.
+- Each of those releases delivers what's promised, both exactly and as it's rounded up. The check follows the water down the river, and doesn't trust the curve.
+- A gate setting is within the outlet's limit and meets the target. It delivers exactly what's said to arrive, before that's rounded down.
+- Some release within the outlet's limit delivers what's said to be the most that can arrive, with or without licences. That none delivers more is only tested.
 - Water counts as lost past an end only where no stretch leads on.
 - If the river is too small, at least one stretch is named, and every chain of stretches from the dam to the wetland has one of them.
 
-**Checked on every run,** with no such proof: the curve and the accounts agree on each take and on the arrival, and a release is printed without "about" only if it's exact, or its figure reads back as the very number that was checked.
+For the line "Without licences", these proofs and checks are about a copy of the river that's proved to have every user and no licence. That the copy is otherwise the same river is only tested.
+
+**Checked on every run,** with no such proof:
+- The curve and the accounts agree on each take and on the arrival.
+- A release is printed without "about" only if it's exact, or if its figure is the very number that was checked.
 
 **Only tested:**
 - The curve, the useless ranges and the most that can arrive. They're compared with a separate slow model on random rivers of up to 7 places and 6 users, or 5 users and 3 licences, with their lines shuffled. The model never sees the program's reading of the description. On rivers of up to 16 places and 16 users, the check of the ranks is run all along the curve.
@@ -100,7 +111,6 @@ All of this is about a run that gives an answer. If a check fails, the program s
 - That the outlet is named beside the river's stretches just when a larger one would deliver more, and that it never promises more than can arrive. The rivers include some whose arrival peaks and then falls for good. All that's proved is that the amount, before it's rounded down, is at least what arrives at each bend of the curve.
 - That a step changes nothing else in the report, nor the exit code, and that the line shows the setting and the arrival that were found. Those two are compared with the model's, which opens the gates a step at a time, also near a peak.
 - That each other release in the opening lines is the first safe figure, or is given as "about" just when there's none. They're compared with the model's, also where the outlet is a hair from the release, or the target from a peak.
-- Reading the description, and printing the report. The proofs start from the river as it was read, and stop at the plan.
 
 A river of 100 stretches and 50 users takes a fraction of a second. One of 300 stretches and 150 users takes about 7 seconds, and one of 50 stretches and 1,500 users about 15 seconds and 400 MB. Twice the users take four times as long and as much memory, and 1,000 stretches in a row take over two minutes. With licences, the river is worked out both with and without them, which takes two or three times as long.
 
