@@ -49,3 +49,56 @@ These follow README.md or NOTES.md, but could hurt a user. Each was tried.
 5. **Widening the named stretch may achieve nothing.** Of two stretches in a row that each spill everything above 50, only the lower is named.
 6. **A junior may be served in full while a senior at the same place gets nothing.** In src/main.tests, "a licence relies on a junior's returned water", Rice (rank 3) takes 50 and Cotton (rank 2) takes 0. The release of 83.34 is only enough if Rice really pumps all 50, and the opening lines don't say so.
 7. **Equal ranks don't share a shortage.** Where two rank 1 users each want 40 and there's only 40, the earlier line gets all of it. So sorting the lines changes who gets water.
+
+## 2027-01-08, a second review, at 06c89ba
+One more bug, also about time. No wrong answer or panic was found. The code hasn't changed since the review above, so its bug is still open.
+
+**Tried,** where that review didn't look:
+- About 39,600 random rivers of up to 22 places, 22 users and 3 licences, against a new exact model. Half were full of ties, zeros and 100%s. These all agreed: each row of the accounts, users, licences and changed takes, both ends of each row of the curve, and who is named after "taken by" and "spilled from". In the 9,400 that named a stretch, a larger flood got no more through it.
+- On the same rivers, each rounded figure in the tables against its fraction, and the printed release fed back in as the outlet's limit.
+- Digits of other scripts, signs, underscores, the largest ranks, invisible characters, UTF-16, empty input, a link, a pipe, a file name that isn't UTF-8, closed input and output, and bad arguments. Each was read rightly or refused.
+- About 60 rivers at README.md's three sizes, with creeks that end, braids, tributaries, long drains, droughts and long decimals.
+
+### Bug: a valley takes minutes if users on its creeks drain back to the river
+This has 50 stretches and 1,500 users, and no spill. Small creeks leave the river and end. About half of the users are on them, and every user drains to the river somewhere further down.
+
+    awk 'function below(n) { seed = seed * 16807 % 2147483647; return seed % n }
+    BEGIN { seed = 1
+      print "dam P0\nwetland P33: needs 500"
+      for (i = 0; i < 33; i++) {
+        printf "stretch S%d: from P%d, to P%d, loses 1.%d%%\n", i, i, i + 1, below(10)
+        if (i % 2) continue
+        printf "stretch C%d: from P%d, to E%d, carries 2.%d%%, loses 5%%\n", i, i, i, below(10)
+        print "end E" i
+      }
+      for (i = 0; i < 1500; i++) {
+        at = below(33)
+        printf "user U%d: at %s%d", i, (at % 2 ? "P" : "E"), at
+        printf ", rank %d, takes up to %d", 1 + below(3), 1 + below(30)
+        printf ", returns %d%% to P%d\n", below(40), at + 1 + below(33 - at)
+      } }' > tmp/river
+    time tmp/main tmp/river
+
+- **Right:** an answer in seconds. README.md gives about 15 for just this size, and two or three times that with licences.
+- **Seen:** 116 seconds of processor time, and 168 with the machine busier. With the line `licence L: rank 2` added, that busier run took 352. The report begins `Release 1,118.21 ML/day`. Beside those two runs, the same valley took 19 seconds with no `returns`, and 21 with every user on the main river.
+- Valleys of this size whose creeks join the river again took 50 to 114 seconds.
+
+### For the owner to decide
+These follow README.md or NOTES.md, but could hurt a user. Each was tried.
+
+8. **The opening lines don't warn that a little more water delivers less.** For this river they say only "Release 36.00 ML/day". A manager who releases 50 to be safe gets 5 of her 9, and from 60 to 200 she gets nothing. Only the tables at the end show it.
+
+       dam D
+       wetland M: needs 9
+       stretch Gorge: from D, to Fork
+       stretch Town branch: from Fork, to Town, carries 50%
+       stretch Farm branch: from Fork, to Farm
+       stretch Cut: from Farm, to Town, carries 50%
+       stretch Tail: from Farm, to M
+       end Town
+       user Town: at Town, rank 1, takes up to 30
+       user Orchard: at Farm, rank 2, takes up to 100
+
+9. **A small senior on a side creek can stop every junior above it, and the release depends on that.** A creek carries 1% from Weir to Town (rank 1, up to 10), and the rest goes to a wetland that needs 100. Cotton (rank 2, up to 500) is at Weir. The report says "Release 101.02 ML/day", with Cotton taking nothing so that Town gets 1.01. If Cotton pumps, as it could with Town supplied some other way, nothing arrives. The opening lines don't say so.
+10. **A branch can be left dry without a word.** If one stretch from a place `carries 100%` and a second doesn't say, the second gets 0%. That's easily done by adding a creek to an old description. A rank 1 town on that creek then takes 0.00, and the report never names the creek.
+11. **Percentages pasted from a spreadsheet are slow.** A river of 300 stretches and 150 users took 8 seconds with one decimal place, and 62 with fourteen. Another took 12 and 138. README.md's timings don't mention decimals.
