@@ -1,9 +1,5 @@
 # Notes
 
-## Open questions about the spec
-- **What if the release, rounded up to a whole number of steps, is more than the outlet passes?** The ticket would have me set it, against rule 8. Decided: the line is "No gate setting meets the target.", though the first line still gives a release and the exit code is still 0.
-- **What if it's past a peak in the curve, so that less than the target arrives?** The ticket would say that it meets the target, against rule 7. Decided: the setting is the next whole number of steps that does meet it, within the outlet's limit, which may be far higher. If there's none, the line is "No gate setting meets the target."
-
 ## Rules that must always hold
 1. Water released and flowing in equals water delivered, consumed and lost, exactly.
 2. No user takes more than their entitlement, or water that isn't there.
@@ -42,7 +38,8 @@
 - If no figure is safe, the release is given as `about 44.44 ML/day (exactly 400/9)`. The first figure has the usual places and is rounded down.
 - The accounts are for the exact release, and not for the figure or the gate setting.
 - If the dam has a step, a line about the gates ends the opening lines, or comes just before "Without licences". There's none if no release is needed.
-- The gate setting is the smallest whole number of steps that meets the target and is within the outlet's limit. It's written with just the places that it needs, even with `--exact`.
+- The gate setting is the smallest whole number of steps that meets the target and is within the outlet's limit. Past a peak in the curve, that may be far above the release. It's written with just the places that it needs, even with `--exact`.
+- If there's no such setting, the line is "No gate setting meets the target.", and the exit code is as without steps.
 - What arrives at the gate setting is rounded down to its usual places, so it may look a little less than a target that has more.
 - The curve and its useless ranges stop at the most that the dam can release.
 - A description is refused if water flows in a circle or into the dam, if anything draws from the wetland, if no stretches lead from the dam to the wetland, or if a place has no way in or no way out.
