@@ -1045,3 +1045,86 @@ test "the exit code is still 0 if the target can be reached, but not by a gate s
     expect run_command("", input: river) == CommandResult { stdout: report }
   })
 }
+
+test "what arrives at the gate setting gets a third place to show the target" with scenarios {
+  river = """
+    dam Top Dam: opens in steps of 0.001
+    wetland Marsh: needs 1.007
+    stretch Gorge: from Top Dam, to Marsh
+    """
+  report = """
+    Release 1.01 ML/day from Top Dam to get 1.007 ML/day to Marsh.
+    Set the gates to 1.007 ML/day to meet the target: 1.007 ML/day will arrive.
+
+    Where the water goes (ML/day)
+        Released from Top Dam  1.01
+      Total in                 1.01
+        Delivered to Marsh     1.01
+      Total out                1.01
+
+    Release and arrival (ML/day). Gain is the share of extra water that arrives.
+          Release      Arrival     Gain  Some of the extra is
+      0.00 and up  0.00 and up  100.00%
+
+    There's no range where extra water achieves nothing.
+
+    Figures are rounded, and the release at the top is rounded up. --exact gives fractions.
+    """
+  expect_report("", river, exit_code: 0, report)
+}
+
+test "it gets only as many more places as that takes" with scenarios {
+  river = """
+    dam Top Dam: opens in steps of 0.001
+    wetland Marsh: needs 1.00712
+    stretch Gorge: from Top Dam, to Marsh, loses 10%
+    """
+  report = """
+    Release 1.12 ML/day from Top Dam to get 1.00712 ML/day to Marsh.
+    Set the gates to 1.12 ML/day to meet the target: 1.008 ML/day will arrive.
+
+    Where the water goes (ML/day)
+        Released from Top Dam  1.12
+      Total in                 1.12
+        Delivered to Marsh     1.01
+        Lost along Gorge       0.11
+      Total out                1.12
+
+    Release and arrival (ML/day). Gain is the share of extra water that arrives.
+          Release      Arrival    Gain  Some of the extra is
+      0.00 and up  0.00 and up  90.00%
+
+    There's no range where extra water achieves nothing.
+
+    Figures are rounded, and the release at the top is rounded up. --exact gives fractions.
+    """
+  expect_report("", river, exit_code: 0, report)
+}
+
+test "it keeps its usual places if they show the target" with scenarios {
+  river = """
+    dam Roundabout Dam: opens in steps of 0.5
+    wetland Marsh: needs 1.007
+    stretch Gorge: from Roundabout Dam, to Marsh, loses 10%
+    """
+  report = """
+    Release 1.12 ML/day from Roundabout Dam to get 1.007 ML/day to Marsh.
+    Set the gates to 1.5 ML/day to meet the target: 1.35 ML/day will arrive.
+
+    Where the water goes (ML/day)
+        Released from Roundabout Dam  1.12
+      Total in                        1.12
+        Delivered to Marsh            1.01
+        Lost along Gorge              0.11
+      Total out                       1.12
+
+    Release and arrival (ML/day). Gain is the share of extra water that arrives.
+          Release      Arrival    Gain  Some of the extra is
+      0.00 and up  0.00 and up  90.00%
+
+    There's no range where extra water achieves nothing.
+
+    Figures are rounded, and the release at the top is rounded up. --exact gives fractions.
+    """
+  expect_report("", river, exit_code: 0, report)
+}

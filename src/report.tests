@@ -565,10 +565,10 @@ test "a gate setting has just the places that it needs, and both figures are in 
     == "Set the gates to 1,234.5 GL to meet the target: 22221/20 GL will arrive."
 }
 
-test "what arrives at a gate setting is rounded down, even below a target that has more places" {
+test "what arrives at a gate setting is rounded down, but not below a target that has more places" {
   expect headline("dam D: opens in steps of 0.003\nwetland W: needs 1.007\nstretch s: from D, to W")
       .lines()[1]
-    == "Set the gates to 1.008 ML/day to meet the target: 1.00 ML/day will arrive."
+    == "Set the gates to 1.008 ML/day to meet the target: 1.008 ML/day will arrive."
 }
 
 test "no gate setting may meet a target that a release does" {
