@@ -178,6 +178,12 @@ pub fn Ratio.rounded(self, places: Size, rounding: Round) -> Ratio {
   fraction(@in_units(places, rounding), power_of_ten(places))
 }
 
+pub fn Ratio.rounded_down(self, places: Size) -> Ratio {
+  claim result.is_at_most(self)
+
+  @rounded(places, :floor)
+}
+
 // Two, or as many as a small number needs so that it doesn't look like nothing.
 pub fn Ratio.decimal_places(self) -> Size {
   claim result >= 2

@@ -44,13 +44,13 @@ fn Report.figure(self, value: Ratio) -> Text {
 }
 
 fn Report.rounded_down(self, value: Ratio) -> Text {
-  shown = if @precision is :exact { value } else { value.rounded(value.decimal_places(), :floor) }
+  shown = if @precision is :exact { value } else { value.rounded_down(value.decimal_places()) }
   "{@figure(shown)} {@river.unit}"
 }
 
-// Writes a number from the description, or a multiple of one, with all of its decimal places.
-fn Report.as_given(self, value: Ratio) -> Text {
-  var places = 0
+// Writes a decimal, such as a number from the description, with all of its places.
+fn Report.as_given(self, value: Ratio, min_places: Size = 0) -> Text {
+  var places = min_places
   while value.rounded(places, :down) != value { places += 1 }
   "{value.to_fixed(places).with_commas()} {@river.unit}"
 }
@@ -112,9 +112,22 @@ fn Report.headline(self) -> Text {
     + "The most that can arrive is {@rounded_down(@plan.goal)}, from a release of {release}.\n"
 }
 
+// What's said to arrive at a gate setting. The target is a decimal, so its own places are enough.
+fn promised_arrival(arrival: Ratio, target: Ratio) -> Ratio {
+  require not arrival.is_below(target)
+  claim target.is_at_most(result) and result.is_at_most(arrival)
+
+  arrival.rounded_down(arrival.decimal_places())
+}
+
 fn Report.gate_setting(self, advice: Advice) -> Text {
   :set_to(setting, arrival) = advice else return "No gate setting meets the target.\n"
-  "Set the gates to {@as_given(setting)} to meet the target: {@rounded_down(arrival)} will arrive.\n"
+  promised = match @precision {
+    :rounded => @as_given(promised_arrival(arrival, @river.target), arrival.decimal_places())
+    :exact => "{arrival} {@river.unit}"
+  }
+
+  "Set the gates to {@as_given(setting)} to meet the target: {promised} will arrive.\n"
 }
 
 fn Report.outlook(self, compared: Comparison) -> Text {

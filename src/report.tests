@@ -616,3 +616,29 @@ test "a step adds one true line, before any about licences, and changes nothing 
     :rounded => arrival.rounded(arrival.decimal_places(), :floor)
   }
 }
+
+// Has the model judge the gate's line, if the report gives a setting.
+fn expect_true_arrival(sample: samples.Sample, report: Str) {
+  setting = number_after(report, "Set the gates to ") else return
+  figure = (report.cut_text("to meet the target: ").1 else panic("it gives an arrival")).cut(' ').0
+  arrival = model.outcome(sample, setting).arrival
+  expect not number(figure).is_below(sample.target) and not arrival.is_below(number(figure))
+
+  places = (figure.cut('.').1 else panic("it has decimal places")).size
+  expect number(figure) == arrival.rounded(places, :floor) and places >= arrival.decimal_places()
+  if places > arrival.decimal_places() {
+    expect arrival.rounded(places - 1, :floor).is_below(sample.target)
+  }
+}
+
+test "what's said to arrive is between the target and the truth, in the fewest places" (
+  seed: u32,
+  target_places: Places,
+  step_places: Places,
+) {
+  set_time_limit(120s)
+  drawn = each(samples.draw(seed), samples.draw_licensed(seed), samples.draw_peaked(seed, false))
+  sample = drawn.with_target(drawn.target.over(ratio.whole(7)).rounded(target_places, :ceiling))
+  step = ratio.whole(3).over(ratio.whole(10.pow(step_places)))
+  expect_true_arrival(sample, headline(sample.with_step(step).text))
+}
