@@ -13,7 +13,7 @@
 10. At any release, a user who outranks every licence takes just what they would with no licences, and the wetland gets no less.
 11. Licences make no water and use none, and together they never get more than arrives.
 12. A gate setting is always a whole number of steps.
-13. What's said to arrive at a gate setting really does, with the ranks honored.
+13. What's said to arrive at a gate setting is never less than the target, nor more than really arrives with the ranks honored.
 14. A step changes nothing else in the report, nor the exit code.
 
 ## Other rules
@@ -40,7 +40,7 @@
 - If the dam has a step, a line about the gates ends the opening lines, or comes just before "Without licences". There's none if no release is needed.
 - The gate setting is the smallest whole number of steps that meets the target and is within the outlet's limit. Past a peak in the curve, that may be far above the release. It's written with just the places that it needs, even with `--exact`.
 - If there's no such setting, the line is "No gate setting meets the target.", and the exit code is as without steps.
-- What arrives at the gate setting is rounded down to its usual places, so it may look a little less than a target that has more.
+- What arrives at the gate setting is rounded down to its usual places. If those would show less than the target, it gets the fewest more that don't, however many that takes.
 - The curve and its useless ranges stop at the most that the dam can release.
 - A description is refused if water flows in a circle or into the dam, if anything draws from the wetland, if no stretches lead from the dam to the wetland, or if a place has no way in or no way out.
 - Lines end with LF or CR LF. Any other line break inside a line is refused, even in a comment.

@@ -47,7 +47,7 @@ If the dam has a step, the opening lines get one more, which comes last or just 
 
     Set the gates to 1,200 ML/day to meet the target: 400.00 ML/day will arrive.
 
-The setting is the exact release, rounded up to a whole number of steps. The arrival is for that setting, shared by rank, so users may take all of the extra. It's rounded down, or is a fraction with `--exact`. If no release is needed, there's no such line.
+The setting is the exact release, rounded up to a whole number of steps. The arrival is for that setting, shared by rank, so users may take all of the extra. It's rounded down, with more places if the usual ones would show less than the target, or is a fraction with `--exact`. If no release is needed, there's no such line.
 
 Where more release means less arrival, that setting may deliver too little. You're then given the next one that meets the target, which may be far higher. If none does within the outlet's limit, the line is `No gate setting meets the target.` That can happen even though some release between two steps would do.
 
@@ -76,7 +76,7 @@ The proofs and checks are about the exact figures, for the river as the program 
 - Each branch, spill, loss and return is just the share that the river gives it. No user takes more than their entitlement, or water that isn't there.
 - Licences use no water, and together they never get more than arrives.
 - Users and licences are put in order of rank. That equal ranks go in the order of their lines is proved of the sorting, but where a licence's line falls among the users' is only tested.
-- A gate setting is a whole number of steps.
+- A gate setting is a whole number of steps. Rounding what arrives there never takes it below the target, or above the exact arrival.
 - Any other release that's rounded up in the opening lines is less than 0.01 above the exact one, and never below it. Except after "it would take", it stays within the outlet's limit.
 - A stretch that's named as a limit is blocked in the way that's said, and no release gets more through it. One that's said to spill everything above a flow really reaches that flow, though perhaps only at a release that's more than the dam can make.
 - If the outlet alone is named, it's too small for the release that's said to be needed.

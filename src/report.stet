@@ -117,7 +117,9 @@ fn promised_arrival(arrival: Ratio, target: Ratio) -> Ratio {
   require not arrival.is_below(target)
   claim target.is_at_most(result) and result.is_at_most(arrival)
 
-  arrival.rounded_down(arrival.decimal_places())
+  var places = arrival.decimal_places()
+  while arrival.rounded_down(places).is_below(target) { places += 1 }
+  arrival.rounded_down(places)
 }
 
 fn Report.gate_setting(self, advice: Advice) -> Text {

@@ -571,6 +571,13 @@ test "what arrives at a gate setting is rounded down, but not below a target tha
     == "Set the gates to 1.008 ML/day to meet the target: 1.008 ML/day will arrive."
 }
 
+test "it gets any number of places, and a small one starts from its usual places" {
+  amount = each("1.000000000000000000000000000007", "0.00123", "0.0010", "1,234.567")
+  given = amount.replace(",", "")
+  lines = "dam D: opens in steps of {given}\nwetland W: needs {given}\nstretch s: from D, to W"
+  expect headline(lines).ends_with(": {amount} ML/day will arrive.")
+}
+
 test "no gate setting may meet a target that a release does" {
   expect headline("""
     dam D: releases at most 120, opens in steps of 50
@@ -611,9 +618,9 @@ test "a step adds one true line, before any about licences, and changes nothing 
   arrival = model.outcome(sample, setting).arrival
   expect setting.over(step).denominator.to_int() == 1 and sample.allows(setting)
   expect not arrival.is_below(sample.target)
-  expect promised == match precision {
-    :exact => arrival
-    :rounded => arrival.rounded(arrival.decimal_places(), :floor)
+  match precision {
+    :exact => expect promised == arrival
+    :rounded => expect_true_arrival(sample, after)
   }
 }
 
