@@ -152,7 +152,7 @@ test "a release at the very tip of a peak is only given roughly" with scenarios 
               Release  Arrival            Extra water is
       44.44 to 266.67  falls below 10.00  taken by Orchard
 
-    Figures are rounded, and the release at the top is rounded up. --exact gives fractions.
+    Figures are rounded, and a release after "about" is rounded down. --exact gives fractions.
     """
   expect_report("", river, exit_code: 0, report)
 }
@@ -238,7 +238,7 @@ test "the release for the most that can arrive may be given roughly too" with sc
               Release  Arrival            Extra water is
       66.67 to 100.00  falls below 10.00  taken by Orchard
 
-    Figures are rounded, and the release at the top is rounded up. --exact gives fractions.
+    Figures are rounded, and a release after "about" is rounded down. --exact gives fractions.
     """
   expect_report("", river, exit_code: 1, report)
 }
@@ -685,7 +685,7 @@ test "the release without licences is only safe as a fraction" with scenarios {
               Release  Arrival         Extra water is
       44.44 to 266.67  stays at 10.00  taken by Orchard
 
-    Figures are rounded, and the release at the top is rounded up. --exact gives fractions.
+    Figures are rounded, and a release after "about" is rounded down. --exact gives fractions.
     """
   expect_report("", river, exit_code: 0, report)
 }
@@ -1125,6 +1125,52 @@ test "it keeps its usual places if they show the target" with scenarios {
     There's no range where extra water achieves nothing.
 
     Figures are rounded, and the release at the top is rounded up. --exact gives fractions.
+    """
+  expect_report("", river, exit_code: 0, report)
+}
+
+test "the last line says that a rough release is rounded down" with scenarios {
+  river = """
+    dam Top Dam: opens in steps of 50
+    wetland Marsh: needs 10
+    stretch Gorge: from Top Dam, to Fork, loses 25%
+    stretch Town branch: from Fork, to Town, carries 50%
+    stretch Farm branch: from Fork, to Farm
+    stretch Cut: from Farm, to Town, carries 50%
+    stretch Tail: from Farm, to Marsh
+    end Town
+    user Town supply: at Town, rank 1, takes up to 30
+    user Orchard: at Farm, rank 2, takes up to 100
+    """
+  report = """
+    Release about 53.33 ML/day (exactly 160/3) from Top Dam to get 10 ML/day to Marsh.
+    Set the gates to 350 ML/day to meet the target: 15.62 ML/day will arrive.
+
+    Where the water goes (ML/day)
+        Released from Top Dam    53.33
+      Total in                   53.33
+        Delivered to Marsh       10.00
+        Consumed by Town supply  30.00
+        Lost along Gorge         13.33
+      Total out                  53.33
+
+    Users (ML/day)
+      Rank  User         Entitlement  Takes  Returns
+         1  Town supply        30.00  30.00     0.00
+         2  Orchard           100.00   0.00     0.00
+
+    Release and arrival (ML/day). Gain is the share of extra water that arrives.
+              Release        Arrival     Gain  Some of the extra is
+        0.00 to 53.33  0.00 to 10.00   18.75%  taken by Town supply
+       53.33 to 80.00  10.00 to 0.00  -37.50%  taken by Orchard
+      80.00 to 266.67           0.00    0.00%  taken by Orchard
+        266.67 and up    0.00 and up   18.75%
+
+    Where extra water achieves nothing (ML/day)
+              Release  Arrival            Extra water is
+      53.33 to 320.00  falls below 10.00  taken by Orchard
+
+    Figures are rounded, and a release after "about" is rounded down. --exact gives fractions.
     """
   expect_report("", river, exit_code: 0, report)
 }
