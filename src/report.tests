@@ -649,3 +649,45 @@ test "what's said to arrive is between the target and the truth, in the fewest p
   step = ratio.whole(3).over(ratio.whole(10.pow(step_places)))
   expect_true_arrival(sample, headline(sample.with_step(step).text))
 }
+
+// Checks which way each release was really rounded, and that the last line says so.
+fn expect_true_footnote(text: Str) {
+  (report, exact) = (written(text, :rounded), sections(text)[0])
+  var rounding = "the release at the top is rounded up"
+  for at, line in exact.lines() {
+    for words in ["Release ", "it would take ", "from a release of "] {
+      release = number_after(line, words) else continue
+      shown = report.lines()[at]
+      if number_after(shown, "{words}about ") is some(rough) {
+        expect rough.is_below(release)
+        rounding = "a release after \"about\" is rounded down"
+      } else {
+        expect number_after(shown, words) is some(figure) and not figure.is_below(release)
+      }
+    }
+  }
+
+  expect report.lines().last() == "Figures are rounded, and {rounding}. --exact gives fractions."
+}
+
+test "what a report says about its own rounding is true" (
+  seed: u32,
+  is_choked: Bool,
+  places: Places,
+) {
+  set_time_limit(120s)
+  drawn = each(samples.draw(seed), samples.draw_peaked(seed, is_choked)).with_outlet(none)
+  release = plan.make(drawn.river()).release
+  outlets: List<Ratio?> = [none, release.rounded(places, :floor), release.rounded(places, :ceiling)]
+  for outlet in outlets {
+    sample = drawn.with_outlet(outlet)
+    expect_true_footnote(sample.text)
+    expect_true_footnote(sample.with_licences(seed).text)
+  }
+}
+
+test "a name that looks like a rough release doesn't change the last line" {
+  dam = "about 1.00 ML/day (exactly 1/1)"
+  expect written("dam {dam}\nwetland W: needs 1\nstretch s: from {dam}, to W", :rounded)
+    .ends_with("the release at the top is rounded up. --exact gives fractions.\n")
+}
