@@ -15,6 +15,7 @@
 12. A gate setting is always a whole number of steps.
 13. What's said to arrive at a gate setting is never less than the target, nor more than really arrives with the ranks honored.
 14. A step changes nothing else in the report, nor the exit code.
+15. What a report says about its own rounding is true.
 
 ## Other rules
 - Ranks hold along the whole river, so a junior upstream leaves water for a senior downstream.
@@ -36,6 +37,7 @@
 - A small release that's rounded up to a power of ten has that number's places, so 0.0999 is given as 0.10.
 - A figure is safe if it delivers all of the target, or of the exact most that can arrive, and, except after "it would take", is within the outlet's limit. After "Without licences", that's on the river without them.
 - If no figure is safe, the release is given as `about 44.44 ML/day (exactly 400/9)`. The first figure has the usual places and is rounded down.
+- If any release in the opening lines is given as "about", the last line says that such a release is rounded down. Otherwise it says that the release at the top is rounded up. `--exact` has no such line.
 - The accounts are for the exact release, and not for the figure or the gate setting.
 - If the dam has a step, a line about the gates ends the opening lines, or comes just before "Without licences". There's none if no release is needed.
 - The gate setting is the smallest whole number of steps that meets the target and is within the outlet's limit. Past a peak in the curve, that may be far above the release. It's written with just the places that it needs, even with `--exact`.

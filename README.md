@@ -10,7 +10,7 @@ The first line is the answer, and [examples/marshes.txt](examples/marshes.txt) h
 
     Release 3,860.93 ML/day from Burrendong to get 1,500 ML/day to Macquarie Marshes.
 
-A release in the opening lines, other than a [gate setting](#gate-settings), is rounded up so that you can set it just as it's printed. It gets up to ten more decimal places where the usual ones would deliver too little or, except after "it would take", pass the outlet's limit. If even that won't do, as at the very tip of a peak, it's given as `about 44.44 ML/day (exactly 400/9)`, and only the fraction is sure to be enough. The accounts are for the exact release.
+A release in the opening lines, other than a [gate setting](#gate-settings), is rounded up so that you can set it just as it's printed. It gets up to ten more decimal places where the usual ones would deliver too little or, except after "it would take", pass the outlet's limit. If even that won't do, as at the very tip of a peak, it's given as `about 44.44 ML/day (exactly 400/9)`, and only the fraction is sure to be enough. The figure after "about" is rounded down, as the report's last line then says. The accounts are for the exact release.
 
 All the arithmetic is in exact fractions, which `--exact` prints in place of rounded figures. The exit code is 0 if the target can be reached, 1 if it can't, 2 for bad input and 3 if the output couldn't be written.
 
@@ -109,8 +109,9 @@ For the line "Without licences", these proofs and checks are about a copy of the
 - That at any release, a user who outranks every licence takes just what they would with no licences, and the wetland gets no less.
 - That no stretch is named needlessly: each is below the dam, and water that got past it would reach the wetland, once the users below had all that they're entitled to.
 - That the outlet is named beside the river's stretches just when a larger one would deliver more, and that it never promises more than can arrive. The rivers include some whose arrival peaks and then falls for good. All that's proved is that the amount, before it's rounded down, is at least what arrives at each bend of the curve.
-- That a step changes nothing else in the report, nor the exit code, and that the line shows the setting and the arrival that were found. Those two are compared with the model's, which opens the gates a step at a time, also near a peak.
+- That a step changes nothing else in the report, nor the exit code, and that the line shows the setting and the arrival that were found, in no more places than it needs. Those two are compared with the model's, which opens the gates a step at a time, also near a peak.
 - That each other release in the opening lines is the first safe figure, or is given as "about" just when there's none. They're compared with the model's, also where the outlet is a hair from the release, or the target from a peak.
+- That the report's last line says truly which way those releases were rounded.
 
 A river of 100 stretches and 50 users takes a fraction of a second. One of 300 stretches and 150 users takes about 7 seconds, and one of 50 stretches and 1,500 users about 15 seconds and 400 MB. Twice the users take four times as long and as much memory, and 1,000 stretches in a row take over two minutes. With licences, the river is worked out both with and without them, which takes two or three times as long.
 

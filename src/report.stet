@@ -31,7 +31,7 @@ pub fn write(
     compared.map(found => report.changed_takes(found)) else "",
     report.relation(),
     report.useless_ranges(),
-    report.footnote(),
+    report.footnote(compared),
   ]
   sections.filter(section => not section.is_empty()).join("\n")
 }
@@ -57,17 +57,24 @@ fn Report.as_given(self, value: Ratio, min_places: Size = 0) -> Text {
 
 fn Report.drops(self, drops: Nat) -> Text { @figure(@plan.accounts.in_units(drops)) }
 
-// Writes a release for the manager to act on, which mustn't be rounded again. So its figure is only
-// used if it reads back as the very same number.
+// A release for the manager to act on mustn't be rounded again. So it only has a figure if that
+// reads back as the very same number.
+fn safe_figure(smallest: Ratio, setting: Ratio) -> Text? {
+  for places in setting.decimal_places()..=plan.max_places(smallest) {
+    figure = setting.to_fixed(places)
+    if ratio.parse_decimal(figure) == setting { return figure.with_commas() }
+  }
+
+  none
+}
+
 fn Report.to_set(self, smallest: Ratio, setting: Ratio) -> Text {
   if @precision is :exact { return "{smallest} {@river.unit}" }
 
-  for places in setting.decimal_places()..=plan.max_places(smallest) {
-    figure = setting.to_fixed(places)
-    if ratio.parse_decimal(figure) == setting { return "{figure.with_commas()} {@river.unit}" }
+  match safe_figure(smallest, setting) {
+    some(figure) => "{figure} {@river.unit}"
+    none => "about {@rounded_down(smallest)} (exactly {smallest})"
   }
-
-  "about {@rounded_down(smallest)} (exactly {smallest})"
 }
 
 fn Report.limit(self, limit: Limit) -> Text {
@@ -307,10 +314,22 @@ fn Report.useless_ranges(self) -> Text {
   section("Where extra water achieves nothing ({@river.unit})", rows, [:right])
 }
 
-fn Report.footnote(self) -> Text {
-  match @precision {
-    :rounded =>
-      "Figures are rounded, and the release at the top is rounded up. --exact gives fractions.\n"
-    :exact => ""
+// Whether any release in the opening lines is given as "about".
+fn has_rough_release(answer: Plan, compared: Comparison?) -> Bool {
+  var releases: List<(Ratio, Ratio)> = [(answer.release, answer.setting)]
+  if answer.verdict is :outlet_too_small(needed, setting) { releases.push((needed, setting)) }
+  if compared?.outlook is some(:would_take(needed, setting)) { releases.push((needed, setting)) }
+  releases.any(((smallest, setting)) => safe_figure(smallest, setting) is none)
+}
+
+fn Report.footnote(self, compared: Comparison?) -> Text {
+  if @precision is :exact { return "" }
+
+  rounding = if has_rough_release(@plan, compared) {
+    "a release after \"about\" is rounded down"
+  } else {
+    "the release at the top is rounded up"
   }
+
+  "Figures are rounded, and {rounding}. --exact gives fractions.\n"
 }
