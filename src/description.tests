@@ -226,7 +226,7 @@ test "a bad step is refused like any other line" {
   expect complaint(dam_with("opens in steps of 1,000"))
     == "line 1: write numbers without commas, as in 1500 or 2.5"
   expect complaint(dam_with("opens in steps of"))
-    == "line 1: \"opens in steps of\" isn't something that this dam can have"
+    == "line 1: the value after \"opens in steps of\" is missing"
   expect complaint(dam_with("opens in steps of 5, opens in steps of 5"))
     == "line 1: \"opens in steps of\" is given twice"
 }

@@ -1174,3 +1174,31 @@ test "the last line says that a rough release is rounded down" with scenarios {
     """
   expect_report("", river, exit_code: 0, report)
 }
+
+test "a step with no value is refused as missing" with scenarios {
+  river = """
+    dam Top Dam: opens in steps of
+    wetland Marsh: needs 100
+    stretch Gorge: from Top Dam, to Marsh
+    """
+  with_tool(() => {
+    expect run_command("", input: river) == CommandResult {
+      exit_code: 2,
+      stderr: "wetland: line 1: the value after \"opens in steps of\" is missing\n",
+    }
+  })
+}
+
+test "so is a loss with no value, among other details" with scenarios {
+  river = """
+    dam Top Dam
+    wetland Marsh: needs 100
+    stretch Gorge: from Top Dam, to Marsh, loses , spills 50% above 300
+    """
+  with_tool(() => {
+    expect run_command("", input: river) == CommandResult {
+      exit_code: 2,
+      stderr: "wetland: line 3: the value after \"loses\" is missing\n",
+    }
+  })
+}
