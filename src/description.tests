@@ -230,3 +230,35 @@ test "a bad step is refused like any other line" {
   expect complaint(dam_with("opens in steps of 5, opens in steps of 5"))
     == "line 1: \"opens in steps of\" is given twice"
 }
+
+const labels: List<Text> = [
+  "releases at most", "opens in steps of", "needs", "from", "to", "carries", "spills", "loses",
+  "at", "brings", "rank", "takes up to", "returns", "protects",
+]
+
+test "whichever detail loses its value, that's what is said to be missing" (seed: u32) {
+  lines = samples.draw_licensed(seed).with_step(ratio.one()).text.lines().map(line => "{line}")
+  for at, line in lines {
+    (head, some(rest)) = line.cut_text(": ") else continue
+    details = rest.split_text(", ").map(detail => "{detail}")
+    for index, detail in details {
+      label = labels.first_where(each => detail.starts_with("{each} ")) else panic("it has a label")
+      var cut_short = copy details, changed = copy lines
+      cut_short[index] = label
+      changed[at] = "{head}: {cut_short.join(", ")}"
+      expect complaint(changed.join("\n"))
+        == "line {at + 1}: the value after \"{label}\" is missing"
+    }
+  }
+}
+
+test "a value is missing even if the same detail is also given in full" {
+  expect complaint("stretch s: from D, to W, {each("loses 5%, loses", "loses, loses 5%")}")
+    == "line 1: the value after \"loses\" is missing"
+}
+
+test "a detail that's misspelled, misplaced or left out isn't said to lack a value" {
+  wrong = each("opens in steps", "opens in steps off", "opens in steps of5", "loses")
+  expect complaint(dam_with(wrong)) == "line 1: \"{wrong}\" isn't something that this dam can have"
+  expect complaint("wetland W:") == "line 1: this wetland needs \"needs …\""
+}
