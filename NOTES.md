@@ -45,5 +45,6 @@
 - What arrives at the gate setting is rounded down to its usual places. If those would show less than the target, it gets the fewest more that don't, however many that takes.
 - The curve and its useless ranges stop at the most that the dam can release.
 - A description is refused if water flows in a circle or into the dam, if anything draws from the wetland, if no stretches lead from the dam to the wetland, or if a place has no way in or no way out.
+- A detail that its line may have, optional or not, is refused with `the value after "loses" is missing` if nothing follows it. One that's only cut short, such as `spills 50% above`, is refused as a bad value.
 - Lines end with LF or CR LF. Any other line break inside a line is refused, even in a comment.
 - Names are compared without regard to case, and any run of spaces, even no-break ones, counts as one. They can't contain a comma or a #. Two stretches, two inflows, two users or two licences can't share a name, but a licence may have a user's.

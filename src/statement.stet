@@ -53,6 +53,8 @@ fn starts_with_digit(text: Str) -> Bool { text.get(0) is some(first) and first.i
 
 // Takes out the detail that has this label, and returns what follows the label.
 pub fn Statement.optional(edit self, label: Str) -> Text? {
+  if @unread.has(label) { fail mistake("the value after \"{label}\" is missing") }
+
   start = "{label} "
   detail = @unread.remove(try @unread.find_where(each => each.starts_with(start)))
   if @unread.any(each => each.starts_with(start)) { fail mistake("\"{label}\" is given twice") }
