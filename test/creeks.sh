@@ -35,3 +35,13 @@ check() {
 }
 
 draw | check 0 '2472164665 507144'
+
+# With a licence, the valley is also worked out without it.
+{ draw; echo 'licence L: rank 2'; } | check 0 '2051665271 507313'
+
+# A drought, where the shortages are explained at twice as many releases.
+draw | sed 's/^dam P0/&: releases at most 800/' | check 1 '1398445141 72964'
+
+# The creeks join the river again.
+draw | awk '/^end E/ { i = substr($2, 2); $0 = "stretch J" i ": from E" i ", to P" (i + 1) } 1' |
+  check 0 '1483625554 195207'

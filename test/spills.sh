@@ -34,3 +34,12 @@ check() {
 }
 
 draw | check 0 '2402730270 30255'
+
+# The target needs more than the outlet passes, so some of those spills count.
+draw | sed 's/needs 500/needs 2000/' | check 1 '800351630 24746'
+
+# With no limit on the outlet, each spill has a row in the report.
+draw | sed 's/^dam P0.*/dam P0/' | check 0 '4050676730 274062'
+
+# No release gets past a choke, and it takes the whole curve to know that.
+draw | sed 's/^\(stretch S262:.*spills\).*/\1 100% above 400/' | check 1 '1178367062 30307'
