@@ -116,6 +116,6 @@ For the line "Without licences", these proofs and checks are about a copy of the
 A river of 100 stretches and 50 users takes a fraction of a second. One of 300 stretches and 150 users takes about 7 seconds, and one of 50 stretches and 1,500 users about 15 seconds and 400 MB. Twice the users take four times as long and as much memory, and 1,000 stretches in a row take over two minutes. With licences, the river is worked out both with and without them, which takes two or three times as long.
 
 ## Where things are
-In src/, `statement` and `description` read a `river`. `relation` states it as a linear program, which `simplex` solves for every release at once. `curve` reads the result backward from the target, and `accounts` follows that release downstream. `ranks` checks those accounts by the `prices` of the water, and `limits` finds what holds a river back. `plan` puts those together, `gates` finds the setting on its curve, `comparison` works the river out again without licences, and `report` writes them out. A licence is kept among the river's users, as one at the wetland who returns all that they get, so the same code shares the water and checks the ranks for both.
+In src/, `statement` and `description` read a `river`. `relation` states it as a linear program, which `simplex` solves from each bend to the next, with `equations` for each pivot. `curve` reads the result backward from the target, and `accounts` follows that release downstream. `ranks` checks those accounts by the `prices` of the water, and `limits` finds what holds a river back. `plan` puts those together, `gates` finds the setting on its curve, `comparison` works the river out again without licences, and `report` writes them out. A licence is kept among the river's users, as one at the wetland who returns all that they get, so the same code shares the water and checks the ranks for both.
 
 `laws` says what true accounts and honored ranks are, so read it to see what the claims mean. The longer proofs are in src/proofs/.

@@ -66,6 +66,8 @@ pub fn Line.plus(self, other: Line) -> Line {
   Line { base: @base.plus(other.base), slope: @slope.plus(other.slope) }
 }
 
+pub fn Line.negated(self) -> Line { Line { base: @base.negated(), slope: @slope.negated() } }
+
 pub fn Line.times(self, factor: Ratio) -> Line {
   Line { base: @base.times(factor), slope: @slope.times(factor) }
 }

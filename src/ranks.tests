@@ -57,7 +57,8 @@ test "a junior may only take what a licence doesn't need, and isn't held back fo
 // These rivers are too large for the slow model.
 test "the ranks are honored all along the curve, on large rivers" (seed: u32) {
   set_time_limit(120s)
-  drawn = samples.draw(seed, max_places: 16, max_users: 16)
+  (max_places, max_users) = each((16, 16), (8, 30))
+  drawn = samples.draw(seed, max_places, max_users)
   sample = each(drawn, drawn.with_licences(seed)).river()
   for segment in relation.trace_curve(sample) {
     end = segment.end else segment.start.plus(ratio.whole(1000))

@@ -104,6 +104,12 @@ pub fn common_denominator(values: [Ratio]) -> Nat {
   common
 }
 
+// Multiplies these by their common denominator.
+pub fn made_whole(values: [Ratio]) -> List<Integer> {
+  common = common_denominator(values).to_integer()
+  values.map(value => divide_exactly(common, value.denominator).mul(value.numerator))
+}
+
 pub fn Ratio.negated(self) -> Ratio {
   claim result.top() == -@top() and result.bottom() == @bottom()
 

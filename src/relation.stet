@@ -8,28 +8,25 @@ import ./curve { Segment }
 import ./line
 import ./ratio { Ratio }
 import ./river { Place, River }
-import ./simplex { Formula, Piece }
+import ./simplex { Basis, Formula, Multipliers, Piece, Problem }
 
 // What a formula that can't be negative stands for.
-type Bound = some_take | water_left(Place) | spill_share(stretch: Size)
+type Bound = water_left(Place) | spill_share(stretch: Size)
 
 type Program {
-  user_count: Size,
+  problem: Problem,  // A user's entitlement is their ceiling, so their take is their headroom.
   spilling_stretches: List<Size>,  // the stretch for each unknown after the users'
-  never_negative: List<Formula>,   // The users' takes come first.
-  bounds: List<Bound>,             // for each of those
+  bounds: List<Bound>,  // for each formula
   arrival: Formula,
 }
 
-fn Program.unknown_count(self) -> Size { @user_count + @spilling_stretches.size }
-
 fn state_program(river: River) -> Program {
   takes = List.filled_by(river.users.size, index => {
-    simplex.constant(river.users[index].entitlement).minus(simplex.unknown(index))
+    simplex.constant(river.users[index].entitlement).minus(simplex.value_at(index))
   })
 
-  var never_negative = copy takes, spilling_stretches = List<Size>()
-  var bounds = List.filled(takes.size, Bound.some_take)
+  unknown_count = takes.size + river.stretches.count(stretch => stretch.spill is not none)
+  var formulas = List<Formula>(), bounds = List<Bound>(), spilling_stretches = List<Size>()
 
   var flows = List.filled(river.places.size, simplex.constant(ratio.zero()))
   flows[river.dam] = simplex.known(line.release())
@@ -40,8 +37,12 @@ fn state_program(river: River) -> Program {
   for place in river.flow_order {
     users = river.users_at(place)
     for user in users { flows[place].add_times(takes[user], ratio.whole(-1)) }
-    if not users.is_empty() {
-      never_negative.push(flows[place])
+
+    // What's below is stated in terms of what's left here, so no formula grows with the river.
+    // Where there's no user, that's only worth an equation once the formula has a few terms.
+    if not users.is_empty() or flows[place].term_count() > 3 {
+      left = simplex.value_at(unknown_count + formulas.size)
+      formulas.push(replace(edit flows[place], left))
       bounds.push(:water_left(place))
     }
 
@@ -53,10 +54,10 @@ fn state_program(river: River) -> Program {
       stretch = river.stretches[index]
       var flow = flows[place].times(stretch.share)
       if stretch.spill is some(spill) {
-        spilled = simplex.unknown(takes.size + spilling_stretches.size)
+        spilled = simplex.value_at(takes.size + spilling_stretches.size)
         spilling_stretches.push(index)
         excess = flow.minus(simplex.constant(spill.threshold))
-        never_negative.push(spilled.minus(excess.times(spill.share)))
+        formulas.push(spilled.minus(excess.times(spill.share)))
         bounds.push(:spill_share(index))
         flow = flow.minus(spilled)
       }
@@ -66,52 +67,63 @@ fn state_program(river: River) -> Program {
   }
 
   Program {
-    user_count: takes.size,
+    problem: Problem {
+      unknown_count,
+      ceilings: river.users.map(user => user.entitlement),
+      formulas,
+    },
     spilling_stretches,
-    never_negative,
     bounds,
     arrival: flows[river.wetland],
   }
 }
 
 // Whether every user's take and every spill is the same in both pieces.
-fn differ_only_in_licences(river: River, one: Piece, other: Piece) -> Bool {
-  every at, unknown in one.unknowns {
-    unknown == other.unknowns[at] or (river.users.get(at)?.is_licence else false)
+fn differ_only_in_licences(river: River, problem: Problem, one: Piece, other: Piece) -> Bool {
+  every at in 0..problem.unknown_count {
+    one.values[at] == other.values[at] or (river.users.get(at)?.is_licence else false)
+  }
+}
+
+fn Program.segment(self, river: River, piece: Piece, before: Piece?) -> Segment {
+  var spilling = List<Size>()
+  for at, stretch in @spilling_stretches {
+    if piece.values[river.users.size + at].slope.is_positive() { spilling.push(stretch) }
+  }
+
+  Segment {
+    start: piece.start,
+    end: piece.end,
+    arrival: @arrival.given(piece.values),
+    takes: piece.headrooms,
+    spilling,
+    is_continuation: before is some(last) and differ_only_in_licences(river, @problem, last, piece),
   }
 }
 
 // Covers every release from zero up, whatever the dam's outlet allows.
 pub fn trace_curve(river: River) -> List<Segment> {
   program = state_program(river)
-  pieces = simplex.solve(program.unknown_count(), program.never_negative)
-
-  List.filled_by(pieces.size, index => {
-    unknowns = pieces[index].unknowns
-    var spilling = List<Size>()
-    for at, stretch in program.spilling_stretches {
-      if unknowns[program.user_count + at].slope.is_positive() { spilling.push(stretch) }
-    }
-
-    Segment {
-      start: pieces[index].start,
-      end: pieces.get(index + 1)?.start,
-      arrival: program.arrival.given(unknowns),
-      takes: pieces[index].formulas[..program.user_count],
-      spilling,
-      is_continuation: index > 0
-        and differ_only_in_licences(river, pieces[index - 1], pieces[index]),
-    }
-  })
+  var basis = Basis(program.problem), segments = List<Segment>()
+  var start = ratio.zero(), before: Piece? = none
+  loop {
+    piece = basis.piece_from(start)
+    segment = program.segment(river, piece, before)
+    segments.push(segment)
+    before = piece
+    start = segment.end else return segments
+  }
 }
 
 // The program, solved afresh for one release, to say what keeps each user short.
-pub type Shortages { bounds: List<Bound>, tableau: simplex.Tableau }
+pub type Shortages { bounds: List<Bound>, multipliers: List<Multipliers> }
 
 pub fn Shortages.new(river: River, release: Ratio) -> Shortages {
   program = state_program(river)
-  tableau = simplex.solve_at(program.unknown_count(), program.never_negative, release)
-  Shortages { bounds: program.bounds, tableau }
+  Shortages {
+    bounds: program.bounds,
+    multipliers: simplex.multipliers_at(program.problem, release),
+  }
 }
 
 // What one more drop would be worth to a user and their seniors.
@@ -122,9 +134,8 @@ pub data Scarcity {
 
 pub fn Shortages.scarcity_for(self, river: River, user: Size) -> Scarcity {
   var scarcity = Scarcity { premiums: Map(), tolls: Map() }
-  for (formula, weight) in @tableau.multipliers(user) {
+  for (formula, weight) in @multipliers[user] {
     match @bounds[formula] {
-      :some_take => {}
       :water_left(place) => scarcity.premiums[place] = weight
       :spill_share(stretch) => {
         spill = river.stretches[stretch].spill else panic("this stretch spills")
