@@ -29,7 +29,7 @@ fn without_licences(river: River) -> River {
   River { ..river, max_release: none, users: river.users.filter(user => not user.is_licence) }
 }
 
-fn release_needed(unlicensed: River, whole_curve: [Segment]) -> Outlook {
+fn release_needed(unlicensed: River, traced: [Segment]) -> Outlook {
   claim result is not :would_deliver(_)
   claim if result is :would_take(needed, setting) {
     laws.is_enough(unlicensed, needed, unlicensed.target)
@@ -37,7 +37,7 @@ fn release_needed(unlicensed: River, whole_curve: [Segment]) -> Outlook {
       and setting.is_just_above(needed)
   }
 
-  claim every segment in whole_curve {
+  claim every segment in traced {
     every other: Ratio {
       if segment.delivers(unlicensed.target, other) {
         result is :would_take(needed, _) and needed.is_at_most(other)
@@ -45,9 +45,9 @@ fn release_needed(unlicensed: River, whole_curve: [Segment]) -> Outlook {
     }
   }
 
-  needed = curve.smallest_release(whole_curve, unlicensed.target) else return :out_of_reach
-  _ = plan.accounts_that_meet(unlicensed, whole_curve, needed, unlicensed.target)
-  :would_take(needed, plan.setting_for(unlicensed, whole_curve, needed, unlicensed.target))
+  needed = curve.smallest_release(traced, unlicensed.target) else return :out_of_reach
+  _ = plan.accounts_that_meet(unlicensed, traced, needed, unlicensed.target)
+  :would_take(needed, plan.setting_for(unlicensed, traced, needed, unlicensed.target))
 }
 
 // Some release that the dam can make would deliver this much on the river without licences.
@@ -58,10 +58,10 @@ spec fn could_arrive(river: River, unlicensed: River, amount: Ratio) -> Bool {
 }
 
 // The curve has to end or level off. It does, since it's never above the one with licences.
-fn most_delivered(river: River, unlicensed: River, whole_curve: [Segment]) -> Ratio {
+fn most_delivered(river: River, unlicensed: River, traced: [Segment]) -> Ratio {
   claim could_arrive(river, unlicensed, result)
 
-  segments = plan.up_to_outlet(river, whole_curve)
+  segments = plan.up_to_outlet(river, traced)
   highest = curve.highest_arrival(segments)
   release = plan.release_for_highest(river, segments, highest)
   _ = plan.accounts_that_meet(unlicensed, segments, release, highest)
@@ -105,7 +105,7 @@ pub fn make(river: River, answer: Plan) -> Comparison? {
 
   // By that river's curve, no smaller release would do, and it's only out of reach if none would.
   claim if result is some(found) and answer.verdict is :reached {
-    every segment in relation.trace_curve(without_licences(river)) {
+    every segment in relation.trace_curve(without_licences(river), answer.release, river.target) {
       every other: Ratio {
         if segment.delivers(river.target, other) {
           found.outlook is :would_take(needed, _) and needed.is_at_most(other)
@@ -114,16 +114,25 @@ pub fn make(river: River, answer: Plan) -> Comparison? {
     }
   }
 
+  claim if result?.outlook is some(:out_of_reach) {
+    curve.is_endless(relation.trace_curve(without_licences(river), answer.release, river.target))
+  }
+
   if not river.has_licences() { return none }
 
   unlicensed = without_licences(river)
-  whole_curve = relation.trace_curve(unlicensed)
-  outlook: Outlook = if answer.verdict is :reached {
-    release_needed(unlicensed, whole_curve)
+  traced = if answer.verdict is :reached {
+    relation.trace_curve(unlicensed, answer.release, river.target)
   } else {
-    :would_deliver(most_delivered(river, unlicensed, whole_curve))
+    relation.trace_curve(unlicensed, river.max_release)
   }
 
-  books = plan.accounts_at(unlicensed, whole_curve, answer.release)
+  outlook: Outlook = if answer.verdict is :reached {
+    release_needed(unlicensed, traced)
+  } else {
+    :would_deliver(most_delivered(river, unlicensed, traced))
+  }
+
+  books = plan.accounts_at(unlicensed, traced, answer.release)
   Comparison { outlook, changes: changed_takes(river, answer.accounts, books) }
 }

@@ -23,6 +23,10 @@ pub spec fn Segment.delivers(self, target: Ratio, release: Ratio) -> Bool {
   @spans(release) and @arrival.reaches(target, release)
 }
 
+pub spec fn is_endless(segments: [Segment]) -> Bool {
+  segments.last() is some(last) and last.end is none
+}
+
 pub fn Segment.covers(self, release: Ratio) -> Bool {
   claim result == @spans(release)
 
@@ -40,7 +44,7 @@ pub fn is_enough(segments: [Segment], target: Ratio, release: Ratio) -> Bool {
   segments.any(segment => segment.covers(release) and segment.arrival.is_enough_at(target, release))
 }
 
-fn Segment.smallest_release(self, target: Ratio) -> Ratio? {
+pub fn Segment.smallest_release(self, target: Ratio) -> Ratio? {
   claim if result is some(found) { @delivers(target, found) }
   claim every other: Ratio {
     if @delivers(target, other) { result is some(found) and found.is_at_most(other) }
@@ -139,7 +143,7 @@ pub fn up_to(segments: [Segment], most: Ratio) -> List<Segment> {
     kept.push(segment)
   }
 
-  panic("the curve covers every release")
+  panic("the curve gets to the outlet's limit")
 }
 
 // The curve has to end or level off.

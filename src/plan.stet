@@ -79,14 +79,14 @@ pub fn max_places(release: Ratio) -> Size { release.decimal_places() + 10 }
 // Rounds a release up, with as many more places as it takes not to pass the outlet's limit or a
 // peak in the curve. Accounts are slow on a large river, so only the chosen figure is followed down
 // it.
-pub fn setting_for(river: River, whole_curve: [Segment], release: Ratio, goal: Ratio) -> Ratio {
+pub fn setting_for(river: River, traced: [Segment], release: Ratio, goal: Ratio) -> Ratio {
   proved require laws.is_enough(river, release, goal)
   claim laws.is_enough(river, result, goal) and result.is_just_above(release)
   claim if is_within_outlet(river, release) { is_within_outlet(river, result) }
 
   // If any figure is safe, the answer is a figure with no more places than that one.
   claim every places in release.decimal_places()..=release.decimal_places() + 10 {
-    if is_safe(river, whole_curve, release, goal, release.rounded_up(places)) {
+    if is_safe(river, traced, release, goal, release.rounded_up(places)) {
       any fewer in release.decimal_places()..=places { result == release.rounded_up(fewer) }
     }
   }
@@ -95,8 +95,8 @@ pub fn setting_for(river: River, whole_curve: [Segment], release: Ratio, goal: R
     rounded = release.rounded_up(places)
     if rounded == release { return release }
     if can_release(river, release) and not can_release(river, rounded) { continue }
-    if curve.is_enough(whole_curve, goal, rounded) {
-      _ = accounts_that_meet(river, whole_curve, rounded, goal)
+    if curve.is_enough(traced, goal, rounded) {
+      _ = accounts_that_meet(river, traced, rounded, goal)
       return rounded
     }
   }
@@ -105,11 +105,11 @@ pub fn setting_for(river: River, whole_curve: [Segment], release: Ratio, goal: R
 }
 
 // The river is flooded by any release from its curve's last bend on.
-fn find_limits(river: River, whole_curve: [Segment]) -> List<Limit> {
+fn find_limits(river: River, traced: [Segment]) -> List<Limit> {
   claim are_limits(result, river)
 
-  release = whole_curve[whole_curve.size - 1].start
-  limits.find(river, accounts_at(river, whole_curve, release), release)
+  release = traced[traced.size - 1].start
+  limits.find(river, accounts_at(river, traced, release), release)
 }
 
 // Some release, shared by rank, gets as much through these stretches as any can.
@@ -133,10 +133,10 @@ pub fn can_release(river: River, release: Ratio) -> Bool {
   not (river.max_release is some(most) and most.is_below(release))
 }
 
-pub fn up_to_outlet(river: River, whole_curve: [Segment]) -> List<Segment> {
+pub fn up_to_outlet(river: River, traced: [Segment]) -> List<Segment> {
   match river.max_release {
-    some(most) => curve.up_to(whole_curve, most)
-    none => copy whole_curve
+    some(most) => curve.up_to(traced, most)
+    none => copy traced
   }
 }
 
@@ -148,6 +148,14 @@ pub fn release_for_highest(river: River, segments: [Segment], highest: Ratio) ->
     curve.smallest_release(segments, highest) else panic("some release gives the highest arrival")
   if not can_release(river, release) { panic("the segments stop at the outlet's limit") }
   release
+}
+
+// The curve gets to the outlet's limit, and on to the target. If it never meets that, it's all
+// there.
+fn curve_for(river: River) -> List<Segment> {
+  claim relation.goes_far_enough(result, river.max_release, river.target)
+
+  relation.trace_curve(river, river.max_release, river.target)
 }
 
 pub fn make(river: River) -> Plan {
@@ -178,7 +186,7 @@ pub fn make(river: River) -> Plan {
 
   // Nor does it ask for a larger outlet than it has to.
   claim if result.verdict is :outlet_too_small(needed, _) {
-    every segment in relation.trace_curve(river) {
+    every segment in curve_for(river) {
       every other: Ratio {
         if segment.delivers(river.target, other) { needed.is_at_most(other) }
       }
@@ -188,25 +196,26 @@ pub fn make(river: River) -> Plan {
   claim if result.verdict is :river_too_small(named, _) { are_limits(named, river) }
 
   // The river is only blamed if no outlet would be large enough.
+  claim if result.verdict is :river_too_small(_, _) { curve.is_endless(curve_for(river)) }
   claim if result.verdict is :river_too_small(_, _) {
-    every segment in relation.trace_curve(river) {
+    every segment in curve_for(river) {
       every other: Ratio { not segment.delivers(river.target, other) }
     }
   }
 
   // The capacity is at least what arrives at each bend, even if the curve falls after it.
   claim if result.verdict is :river_too_small(_, capacity) {
-    every segment in relation.trace_curve(river) {
+    every segment in curve_for(river) {
       if segment.end is some(end) { segment.arrival.stays_within(capacity, end) }
     }
   }
 
   // By the curve, that release is enough. If any that the dam can make is, it's the smallest.
   claim if result.verdict is :reached {
-    any segment in relation.trace_curve(river) { segment.delivers(river.target, result.release) }
+    any segment in curve_for(river) { segment.delivers(river.target, result.release) }
   }
 
-  claim every segment in relation.trace_curve(river) {
+  claim every segment in curve_for(river) {
     every other: Ratio {
       if segment.delivers(river.target, other) and is_within_outlet(river, other) {
         result.verdict is :reached and result.release.is_at_most(other)
@@ -214,13 +223,13 @@ pub fn make(river: River) -> Plan {
     }
   }
 
-  whole_curve = relation.trace_curve(river)
-  segments = up_to_outlet(river, whole_curve)
+  traced = curve_for(river)
+  segments = up_to_outlet(river, traced)
 
-  needed = curve.smallest_release(whole_curve, river.target)
+  needed = curve.smallest_release(traced, river.target)
   if needed is some(release) and can_release(river, release) {
     books = accounts_that_meet(river, segments, release, river.target)
-    setting = setting_for(river, whole_curve, release, river.target)
+    setting = setting_for(river, traced, release, river.target)
     return Plan {
       verdict: :reached,
       goal: river.target,
@@ -231,7 +240,7 @@ pub fn make(river: River) -> Plan {
     }
   }
 
-  prove every segment in whole_curve {
+  prove every segment in traced {
     every other: Ratio {
       not (segment.delivers(river.target, other) and is_within_outlet(river, other))
     }
@@ -243,15 +252,15 @@ pub fn make(river: River) -> Plan {
 
   verdict: Verdict = match needed {
     some(release) => {
-      _ = accounts_that_meet(river, whole_curve, release, river.target)
-      :outlet_too_small(release, setting_for(river, whole_curve, release, river.target))
+      _ = accounts_that_meet(river, traced, release, river.target)
+      :outlet_too_small(release, setting_for(river, traced, release, river.target))
     }
-    none => :river_too_small(find_limits(river, whole_curve), curve.highest_arrival(whole_curve))
+    none => :river_too_small(find_limits(river, traced), curve.highest_arrival(traced))
   }
 
   goal = curve.highest_arrival(segments)
   closest = release_for_highest(river, segments, goal)
   books = accounts_that_meet(river, segments, closest, goal)
-  setting = setting_for(river, whole_curve, closest, goal)
+  setting = setting_for(river, traced, closest, goal)
   Plan { verdict, goal, release: closest, setting, accounts: books, segments }
 }

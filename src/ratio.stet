@@ -204,6 +204,14 @@ pub spec fn Ratio.is_just_above(self, other: Ratio) -> Bool {
   0 <= (@top() * other.bottom() - other.top() * @bottom()) * 100 < @bottom() * other.bottom()
 }
 
+// Whether this is at least a hundredth more than the other.
+pub fn Ratio.is_well_above(self, other: Ratio) -> Bool {
+  claim result == (other.is_at_most(self) and not @is_just_above(other))
+
+  gap = @numerator.mul(other.denominator).sub(other.numerator.mul(@denominator))
+  gap.mul_int(100).compare(@denominator.mul(other.denominator)) >= 0
+}
+
 pub fn Ratio.rounded_up(self, places: Size) -> Ratio {
   require places >= 2
   claim result.is_just_above(self)

@@ -182,3 +182,29 @@ test "licences cost nothing to a user who outranks them all, or to the wetland" 
     }
   }
 }
+
+test "a curve stops once it's past the release and the goal that it's given" {
+  described = description.read("""
+    dam D
+    wetland W: needs 1
+    stretch a: from D, to A, spills 50% above 300
+    stretch b: from A, to B, spills 50% above 200
+    stretch c: from B, to W, spills 50% above 100
+    """)
+  (at_least, goal, count) = each(
+    (100, "99.99", 1),
+    (100, "99.991", 2),  // This could be rounded up to the bend.
+    (101, "0", 2),
+    (0, "160", 3),
+    (0, "1000", 4),
+  )
+  amount = ratio.parse_decimal(goal) else panic("the goal is a number")
+  expect trace_curve(described, ratio.whole(at_least), amount).size == count
+}
+
+test "a curve that stops early is the start of the whole one" (seed: u32, at_least: u8) {
+  drawn = samples.draw(seed, max_places: 16, max_users: 16)
+  sample = each(drawn, drawn.with_licences(seed), samples.draw_peaked(seed, false)).river()
+  start = trace_curve(sample, ratio.whole(at_least), sample.target)
+  expect start == trace_curve(sample)[..start.size]
+}
