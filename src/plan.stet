@@ -246,6 +246,7 @@ pub fn make(river: River) -> Plan {
     }
   } by {
     if needed is some(release) and river.max_release is some(most) {
+      // The smallest release that would do is already more than the outlet passes.
       ratio.order_is_transitive(release, other, most)
     }
   }
