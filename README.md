@@ -82,7 +82,7 @@ The proofs and checks are about the exact figures, for the river as the program 
 - If the outlet alone is named, it's too small for the release that's said to be needed.
 - Adding, subtracting, multiplying, dividing and ordering fractions is exact. Telling whether two are equal is only tested.
 
-**Proved if the curve is right.** The program first works out the curve of release against arrival, and that work is only tested. Going by that curve:
+**Proved if the curve is right.** The program first works out the curve of release against arrival, and that work is only tested. It's proved to stop only once it has got to the outlet's limit, and is past a release that reaches the target. The curve without licences is followed as far as that line and the changed takes need. Going by the curve:
 - No smaller release than the exact one would reach the target. That also holds after "it would take", with or without licences.
 - The target is called unreachable only if nothing that the dam can release would reach it.
 - The river's stretches are blamed, or it's said that without licences "no release would reach it", only if no release at all would.
@@ -104,7 +104,7 @@ For the line "Without licences", these proofs and checks are about a copy of the
 - A release is printed without "about" only if it's exact, or if its figure is the very number that was checked.
 
 **Only tested:**
-- The curve, the useless ranges and the most that can arrive. They're compared with a separate slow model on random rivers of up to 7 places and 6 users, or 5 users and 3 licences, with their lines shuffled. The model never sees the program's reading of the description. On rivers of up to 16 places and 16 users, the check of the ranks is run all along the curve.
+- The curve, the useless ranges and the most that can arrive. They're compared with a separate slow model on random rivers of up to 7 places and 6 users, or 5 users and 3 licences, with their lines shuffled. The model never sees the program's reading of the description. On rivers of up to 16 places and 16 users, or 8 places and 30 users, the check of the ranks is run all along the curve.
 - Each licence's cover, that what arrives fills the covers in order, and which takes are listed as changed. They're compared with the model's too.
 - That at any release, a user who outranks every licence takes just what they would with no licences, and the wetland gets no less.
 - That no stretch is named needlessly: each is below the dam, and water that got past it would reach the wetland, once the users below had all that they're entitled to.
@@ -113,7 +113,25 @@ For the line "Without licences", these proofs and checks are about a copy of the
 - That each other release in the opening lines is the first safe figure, or is given as "about" just when there's none. They're compared with the model's, also where the outlet is a hair from the release, or the target from a peak.
 - That the report's last line says truly which way those releases were rounded.
 
-A river of 100 stretches and 50 users takes a fraction of a second. One of 300 stretches and 150 users takes about 7 seconds, and one of 50 stretches and 1,500 users about 15 seconds and 400 MB. Twice the users take four times as long and as much memory, and 1,000 stretches in a row take over two minutes. With licences, the river is worked out both with and without them, which takes two or three times as long.
+## How long it takes
+These are seconds of processor time on one machine, where the same run varies by a third or so. Unless a row says otherwise, the river is one long stem with an anabranch on every seventh reach, a spill on every fifth, and no limit on the outlet. Its stretches are counted along the stem.
+
+| River | Stretches | Users | Seconds |
+|-|-:|-:|-:|
+| Small | 100 | 50 | 0.1 |
+| Long | 300 | 150 | 2 |
+| Many users | 50 | 1,500 | 2 |
+| A valley whose creek users drain back to the river | 50 in all | 1,500 | 5 |
+| A spill on every reach, most of them above the outlet's limit, and a licence | 300 in all | 150 | 5 |
+
+None of those needs more than about 100 MB. These shapes are slower:
+
+- **Licences** take up to about twice as long, since the river is also worked out without them.
+- **Hundreds of spills that all count.** The curve is only followed as far as the outlet's limit, or the target if that's further. With no limit, or a target that no release reaches, it's followed past every spill. The last river above then takes 10 to 12 seconds.
+- **Longer rivers.** Twice the stretches and users take about ten times as long. That's 20 seconds for 600 stretches and 300 users, or about 50 with a spill on every reach and a licence. 1,000 stretches take about 15 seconds with 20 users, and 90 with 500.
+- **More users.** Twice the users take up to four times as long and as much memory. The valley with 3,000 takes 15 seconds and 360 MB.
+- **Many users along many stretches.** 1,500 users on 300 stretches take about 20 seconds. In a valley of 100 creeks that drain back, they take about a minute and 500 MB.
+- **Long decimals.** Losses with fourteen decimal places, as from a spreadsheet, take up to ten times as long as with one. The long river goes from 2 seconds to 13, the valley from 5 to 15, and the river of many spills from 5 to 50. So round them first.
 
 ## Where things are
 In src/, `statement` and `description` read a `river`. `relation` states it as a linear program, which `simplex` solves from each bend to the next, with `equations` for each pivot. `curve` reads the result backward from the target, and `accounts` follows that release downstream. `ranks` checks those accounts by the `prices` of the water, and `limits` finds what holds a river back. `plan` puts those together, `gates` finds the setting on its curve, `comparison` works the river out again without licences, and `report` writes them out. A licence is kept among the river's users, as one at the wetland who returns all that they get, so the same code shares the water and checks the ranks for both.
