@@ -1315,3 +1315,263 @@ test "users on creeks drain back to the river" with scenarios {
     """
   expect_report("", river, exit_code: 0, report)
 }
+
+test "a file may have CR LF, comments, lines in any order and names in any case" with scenarios {
+  river = """
+    # From the bottom up
+    wetland Marsh: needs 90
+    stretch Tail: loses 10%, to MARSH, from Low Weir
+
+    user Town: at low  weir, rank 1, takes up to 40, returns 50%
+    stretch Gorge: from Top Dam, to LOW WEIR, loses 20%
+    dam top dam
+    """
+  report = """
+    Release 150.00 ML/day from Top Dam to get 90 ML/day to Marsh.
+
+    Where the water goes (ML/day)
+        Released from Top Dam  150.00
+      Total in                 150.00
+        Delivered to Marsh      90.00
+        Consumed by Town        20.00
+        Lost along Gorge        30.00
+        Lost along Tail         10.00
+      Total out                150.00
+
+    Users (ML/day)
+      Rank  User  Entitlement  Takes  Returns
+         1  Town        40.00  40.00    20.00
+
+    Release and arrival (ML/day). Gain is the share of extra water that arrives.
+            Release        Arrival    Gain  Some of the extra is
+      0.00 to 50.00  0.00 to 18.00  36.00%  taken by Town
+       50.00 and up   18.00 and up  72.00%
+
+    There's no range where extra water achieves nothing.
+
+    Figures are rounded, and the release at the top is rounded up. --exact gives fractions.
+    """
+  with_tool(() => {
+    scenarios.write_file("marsh.river", "{river}\n".replace("\n", "\r\n"))
+    expect run_command("marsh.river") == CommandResult { stdout: "{report}\n" }
+  })
+}
+
+test "equal ranks don't share a shortage, and of two full stretches only the lower is named"
+    with scenarios {
+  river = """
+    dam Top Dam
+    wetland Marsh: needs 100
+    stretch Upper choke: from Top Dam, to Bend, spills 100% above 50
+    stretch Lower choke: from Bend, to Weir, spills 100% above 50
+    stretch Tail: from Weir, to Marsh
+    user Vines: at Weir, rank 1, takes up to 40, returns 25%
+    user Almonds: at Weir, rank 1, takes up to 40
+    """
+  report = """
+    The target of 100 ML/day at Marsh can't be reached.
+    Limiting stretch: Lower choke, from Bend to Weir, spills everything above 50 ML/day.
+    The most that can arrive is 10.00 ML/day, from a release of 40.00 ML/day.
+
+    Where the water goes (ML/day)
+        Released from Top Dam  40.00
+      Total in                 40.00
+        Delivered to Marsh     10.00
+        Consumed by Vines      30.00
+      Total out                40.00
+
+    Users (ML/day)
+      Rank  User     Entitlement  Takes  Returns
+         1  Vines          40.00  40.00    10.00
+         1  Almonds        40.00   0.00     0.00
+
+    Release and arrival (ML/day). Gain is the share of extra water that arrives.
+             Release        Arrival    Gain  Some of the extra is
+       0.00 to 40.00  0.00 to 10.00  25.00%  taken by Vines
+      40.00 to 50.00          10.00   0.00%  taken by Almonds
+        50.00 and up          10.00   0.00%  spilled from Upper choke
+
+    Where extra water achieves nothing (ML/day)
+           Release  Arrival         Extra water is
+      40.00 and up  stays at 10.00  taken by Almonds; spilled from Upper choke
+
+    Figures are rounded, and the release at the top is rounded up. --exact gives fractions.
+    """
+  expect_report("", river, exit_code: 1, report)
+}
+
+test "a branch that doesn't say what it carries is dry if the others carry 100%" with scenarios {
+  river = """
+    dam Top Dam
+    wetland Marsh: needs 10
+    stretch Gorge: from Top Dam, to Fork
+    stretch Main: from Fork, to Sea, carries 100%
+    stretch Creek: from Fork, to Marsh
+    end Sea
+    """
+  report = """
+    The target of 10 ML/day at Marsh can't be reached.
+    Limiting stretch: Creek, from Fork to Marsh, carries none of the river's water.
+    The most that can arrive is 0.00 ML/day, from a release of 0.00 ML/day.
+
+    Where the water goes (ML/day)
+        Released from Top Dam  0.00
+      Total in                 0.00
+        Delivered to Marsh     0.00
+      Total out                0.00
+
+    Release and arrival (ML/day). Gain is the share of extra water that arrives.
+          Release  Arrival   Gain  Some of the extra is
+      0.00 and up     0.00  0.00%
+
+    Where extra water achieves nothing (ML/day)
+          Release  Arrival        Extra water is
+      0.00 and up  stays at 0.00  lost on the way
+
+    Figures are rounded, and the release at the top is rounded up. --exact gives fractions.
+    """
+  expect_report("", river, exit_code: 1, report)
+}
+
+test "the exit code is still 0 if only the outlet rules out the next gate setting" with scenarios {
+  river = """
+    dam Top Dam: releases at most 130, opens in steps of 50
+    wetland Marsh: needs 100
+    stretch Gorge: from Top Dam, to Marsh, loses 10%
+    """
+  report = """
+    Release 111.12 ML/day from Top Dam to get 100 ML/day to Marsh.
+    No gate setting meets the target.
+
+    Where the water goes (ML/day)
+        Released from Top Dam  111.11
+      Total in                 111.11
+        Delivered to Marsh     100.00
+        Lost along Gorge        11.11
+      Total out                111.11
+
+    Release and arrival (ML/day). Gain is the share of extra water that arrives.
+             Release         Arrival    Gain  Some of the extra is
+      0.00 to 130.00  0.00 to 117.00  90.00%
+
+    There's no range where extra water achieves nothing.
+
+    Figures are rounded, and the release at the top is rounded up. --exact gives fractions.
+    """
+  expect_report("", river, exit_code: 0, report)
+}
+
+test "a small senior on a side creek stops a junior above it from taking anything" with scenarios {
+  river = """
+    dam Top Dam
+    wetland Marsh: needs 100
+    stretch Gorge: from Top Dam, to Weir
+    stretch Creek: from Weir, to Village, carries 1%
+    stretch Tail: from Weir, to Marsh
+    end Village
+    user Town: at Village, rank 1, takes up to 10
+    user Cotton: at Weir, rank 2, takes up to 500
+    """
+  report = """
+    Release 101.02 ML/day from Top Dam to get 100 ML/day to Marsh.
+
+    Where the water goes (ML/day)
+        Released from Top Dam  101.01
+      Total in                 101.01
+        Delivered to Marsh     100.00
+        Consumed by Town         1.01
+      Total out                101.01
+
+    Users (ML/day)
+      Rank  User    Entitlement  Takes  Returns
+         1  Town          10.00   1.01     0.00
+         2  Cotton       500.00   0.00     0.00
+
+    Release and arrival (ML/day). Gain is the share of extra water that arrives.
+                   Release         Arrival    Gain  Some of the extra is
+          0.00 to 1,000.00  0.00 to 990.00  99.00%  taken by Town
+      1,000.00 to 1,500.00          990.00   0.00%  taken by Cotton
+           1,500.00 and up   990.00 and up  99.00%
+
+    Where extra water achieves nothing (ML/day)
+                   Release  Arrival          Extra water is
+      1,000.00 to 1,500.00  stays at 990.00  taken by Cotton
+
+    Figures are rounded, and the release at the top is rounded up. --exact gives fractions.
+    """
+  expect_report("", river, exit_code: 0, report)
+}
+
+test "a choked channel isn't named if it only feeds the wetland through a user's returns"
+    with scenarios {
+  river = """
+    dam Top Dam
+    wetland Marsh: needs 100
+    stretch Main: from Top Dam, to Marsh, spills 100% above 50
+    stretch Channel: from Top Dam, to Farm, carries 50%, spills 100% above 20
+    end Farm
+    user Rice: at Farm, rank 1, takes up to 200, returns 50% to Marsh
+    """
+  report = """
+    The target of 100 ML/day at Marsh can't be reached.
+    Limiting stretch: Main, from Top Dam to Marsh, spills everything above 50 ML/day.
+    The most that can arrive is 60.00 ML/day, from a release of 100.00 ML/day.
+
+    Where the water goes (ML/day)
+        Released from Top Dam  100.00
+      Total in                 100.00
+        Delivered to Marsh      60.00
+        Consumed by Rice        10.00
+        Spilled from Channel    30.00
+      Total out                100.00
+
+    Users (ML/day)
+      Rank  User  Entitlement  Takes  Returns
+         1  Rice       200.00  20.00    10.00
+
+    Release and arrival (ML/day). Gain is the share of extra water that arrives.
+              Release         Arrival    Gain  Some of the extra is
+        0.00 to 40.00   0.00 to 30.00  75.00%  taken by Rice
+      40.00 to 100.00  30.00 to 60.00  50.00%  spilled from Channel
+        100.00 and up           60.00   0.00%  spilled from Main, Channel
+
+    Where extra water achieves nothing (ML/day)
+            Release  Arrival         Extra water is
+      100.00 and up  stays at 60.00  spilled from Main, Channel
+
+    Figures are rounded, and the release at the top is rounded up. --exact gives fractions.
+    """
+  expect_report("", river, exit_code: 1, report)
+}
+
+test "water that's returned upstream is refused as a circle" with scenarios {
+  river = """
+    dam Top Dam
+    wetland Marsh: needs 10
+    stretch Gorge: from Top Dam, to Weir
+    stretch Flats: from Weir, to Bend
+    stretch Tail: from Bend, to Marsh
+    user Rice: at Bend, rank 1, takes up to 20, returns 10% to Weir
+    """
+  with_tool(() => {
+    expect run_command("", input: river) == CommandResult {
+      exit_code: 2,
+      stderr: "wetland: water flows in a circle through Weir, Bend\n",
+    }
+  })
+}
+
+test "branches that carry 99% between them are refused" with scenarios {
+  river = """
+    dam Top Dam
+    wetland Marsh: needs 10
+    stretch Main: from Top Dam, to Marsh, carries 60%
+    stretch Creek: from Top Dam, to Marsh, carries 39%
+    """
+  with_tool(() => {
+    expect run_command("", input: river) == CommandResult {
+      exit_code: 2,
+      stderr: "wetland: the stretches from Top Dam must carry 100% between them\n",
+    }
+  })
+}
