@@ -1,11 +1,14 @@
 // Works out what the same description would come to with no licences.
 import ./accounts { Accounts }
+import ./checked
 import ./curve { Segment }
 import ./laws
+import ./outlet
 import ./plan { Plan }
 import ./ratio { Ratio }
 import ./relation
 import ./river { River }
+import ./rounding
 
 // The first two are for a plan that reaches the target, and the last is for one that doesn't.
 pub type Outlook =
@@ -46,14 +49,14 @@ fn release_needed(unlicensed: River, traced: [Segment]) -> Outlook {
   }
 
   needed = curve.smallest_release(traced, unlicensed.target) else return :out_of_reach
-  _ = plan.accounts_that_meet(unlicensed, traced, needed, unlicensed.target)
-  :would_take(needed, plan.setting_for(unlicensed, traced, needed, unlicensed.target))
+  _ = checked.accounts_that_meet(unlicensed, traced, needed, unlicensed.target)
+  :would_take(needed, rounding.setting_for(unlicensed, traced, needed, unlicensed.target))
 }
 
 // Some release that the dam can make would deliver this much on the river without licences.
 spec fn could_arrive(river: River, unlicensed: River, amount: Ratio) -> Bool {
   any release: Ratio {
-    plan.is_within_outlet(river, release) and laws.is_enough(unlicensed, release, amount)
+    outlet.allows(river, release) and laws.is_enough(unlicensed, release, amount)
   }
 }
 
@@ -61,10 +64,10 @@ spec fn could_arrive(river: River, unlicensed: River, amount: Ratio) -> Bool {
 fn most_delivered(river: River, unlicensed: River, traced: [Segment]) -> Ratio {
   claim could_arrive(river, unlicensed, result)
 
-  segments = plan.up_to_outlet(river, traced)
+  segments = outlet.cut_curve(river, traced)
   highest = curve.highest_arrival(segments)
-  release = plan.release_for_highest(river, segments, highest)
-  _ = plan.accounts_that_meet(unlicensed, segments, release, highest)
+  release = outlet.release_for_highest(river, segments, highest)
+  _ = checked.accounts_that_meet(unlicensed, segments, release, highest)
   highest
 }
 
@@ -133,6 +136,6 @@ pub fn make(river: River, answer: Plan) -> Comparison? {
     :would_deliver(most_delivered(river, unlicensed, traced))
   }
 
-  books = plan.accounts_at(unlicensed, traced, answer.release)
+  books = checked.accounts_at(unlicensed, traced, answer.release)
   Comparison { outlook, changes: changed_takes(river, answer.accounts, books) }
 }

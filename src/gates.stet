@@ -1,6 +1,8 @@
 // Chooses a setting for gates that only open in whole steps.
+import ./checked
 import ./curve { Segment }
 import ./laws
+import ./outlet
 import ./plan { Plan }
 import ./ratio { Ratio }
 import ./river { River, Step }
@@ -45,7 +47,7 @@ pub fn advise(river: River, answer: Plan) -> Advice? {
   claim if result is some(:set_to(setting, _)) {
     river.gate_step is some(step)
       and setting.is_multiple_of(step)
-      and plan.is_within_outlet(river, setting)
+      and outlet.allows(river, setting)
       and laws.is_enough(river, setting, river.target)
   }
 
@@ -67,7 +69,7 @@ pub fn advise(river: River, answer: Plan) -> Advice? {
   if answer.release.is_zero() { return none }
 
   setting = smallest_setting(answer.segments, river.target, step) else return :no_setting
-  if not plan.can_release(river, setting) { panic("the segments stop at the outlet's limit") }
-  books = plan.accounts_that_meet(river, answer.segments, setting, river.target)
+  if not outlet.can_release(river, setting) { panic("the segments stop at the outlet's limit") }
+  books = checked.accounts_that_meet(river, answer.segments, setting, river.target)
   :set_to(setting, books.in_units(books.delivered))
 }

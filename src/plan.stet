@@ -1,12 +1,14 @@
 // Answers the manager's question: what to release, or else what stands in the way.
 import ./accounts { Accounts }
+import ./checked
 import ./curve { Segment }
 import ./laws
 import ./limits { Limit }
-import ./ranks
+import ./outlet
 import ./ratio { Ratio }
 import ./relation
-import ./river { Amount, River }
+import ./river { River }
+import ./rounding
 
 pub type Verdict =
   | reached
@@ -25,91 +27,12 @@ pub data Plan {
   segments: List<Segment>,  // up to the most that the dam can release
 }
 
-// The accounts are worked out apart from the curve, so each run checks one against the other.
-pub fn accounts_at(river: River, segments: [Segment], release: Ratio) -> Accounts {
-  claim laws.are_kept(result, river, release) and laws.honors_ranks(result, river, release)
-
-  segment = curve.segment_at(segments, release)
-  takes: List<Amount> = segment.takes.map(each => each.at(release))
-  found = accounts.follow(river, release, takes)
-  if found.in_units(found.delivered) != segment.arrival.at(release)
-      or found.uses.any(use => found.in_units(use.taken) != takes[use.user]) {
-    panic("the curve and the accounts disagree")
-  }
-
-  if not ranks.verify(found, river, release) { panic("the takes don't honor the ranks") }
-  found
-}
-
-fn meets_goal(books: Accounts, goal: Ratio) -> Bool {
-  claim result == laws.delivers(books, goal)
-
-  not books.in_units(books.delivered).is_below(goal)
-}
-
-pub fn accounts_that_meet(
-  river: River,
-  segments: [Segment],
-  release: Ratio,
-  goal: Ratio,
-) -> Accounts {
-  claim laws.are_kept(result, river, release) and laws.honors_ranks(result, river, release)
-  claim laws.delivers(result, goal)
-
-  found = accounts_at(river, segments, release)
-  if not meets_goal(found, goal) { panic("the curve says that this release is enough") }
-  found
-}
-
-// The figure delivers the goal by the curve, and the dam can make it if it can make the release.
-spec fn is_safe(
-  river: River,
-  segments: [Segment],
-  release: Ratio,
-  goal: Ratio,
-  figure: Ratio,
-) -> Bool {
-  (is_within_outlet(river, figure) or not is_within_outlet(river, release))
-    and any segment in segments { segment.delivers(goal, figure) }
-}
-
-// The most decimal places that a release is rounded to.
-pub fn max_places(release: Ratio) -> Size { release.decimal_places() + 10 }
-
-// Rounds a release up, with as many more places as it takes not to pass the outlet's limit or a
-// peak in the curve. Accounts are slow on a large river, so only the chosen figure is followed down
-// it.
-pub fn setting_for(river: River, traced: [Segment], release: Ratio, goal: Ratio) -> Ratio {
-  proved require laws.is_enough(river, release, goal)
-  claim laws.is_enough(river, result, goal) and result.is_just_above(release)
-  claim if is_within_outlet(river, release) { is_within_outlet(river, result) }
-
-  // If any figure is safe, the answer is a figure with no more places than that one.
-  claim every places in release.decimal_places()..=release.decimal_places() + 10 {
-    if is_safe(river, traced, release, goal, release.rounded_up(places)) {
-      any fewer in release.decimal_places()..=places { result == release.rounded_up(fewer) }
-    }
-  }
-
-  for places in release.decimal_places()..=max_places(release) {
-    rounded = release.rounded_up(places)
-    if rounded == release { return release }
-    if can_release(river, release) and not can_release(river, rounded) { continue }
-    if curve.is_enough(traced, goal, rounded) {
-      _ = accounts_that_meet(river, traced, rounded, goal)
-      return rounded
-    }
-  }
-
-  release
-}
-
 // The river is flooded by any release from its curve's last bend on.
 fn find_limits(river: River, traced: [Segment]) -> List<Limit> {
   claim are_limits(result, river)
 
   release = traced[traced.size - 1].start
-  limits.find(river, accounts_at(river, traced, release), release)
+  limits.find(river, checked.accounts_at(river, traced, release), release)
 }
 
 // Some release, shared by rank, gets as much through these stretches as any can.
@@ -121,33 +44,6 @@ pub spec fn are_limits(named: [Limit], river: River) -> Bool {
         and limits.are_true(named, river, flood)
     }
   }
-}
-
-pub spec fn is_within_outlet(river: River, release: Ratio) -> Bool {
-  if river.max_release is some(most) { release.is_at_most(most) }
-}
-
-pub fn can_release(river: River, release: Ratio) -> Bool {
-  claim result == is_within_outlet(river, release)
-
-  not (river.max_release is some(most) and most.is_below(release))
-}
-
-pub fn up_to_outlet(river: River, traced: [Segment]) -> List<Segment> {
-  match river.max_release {
-    some(most) => curve.up_to(traced, most)
-    none => copy traced
-  }
-}
-
-// Returns the smallest release that gives the highest arrival of these segments.
-pub fn release_for_highest(river: River, segments: [Segment], highest: Ratio) -> Ratio {
-  claim is_within_outlet(river, result)
-
-  release =
-    curve.smallest_release(segments, highest) else panic("some release gives the highest arrival")
-  if not can_release(river, release) { panic("the segments stop at the outlet's limit") }
-  release
 }
 
 // The curve gets to the outlet's limit, and on to the target. If it never meets that, it's all
@@ -170,15 +66,14 @@ pub fn make(river: River) -> Plan {
   }
 
   // The dam can make the release, both exactly and as it's rounded, and either way it's enough.
-  claim is_within_outlet(river, result.release) and laws.delivers(result.accounts, result.goal)
-  claim is_within_outlet(river, result.setting)
-    and laws.is_enough(river, result.setting, result.goal)
+  claim outlet.allows(river, result.release) and laws.delivers(result.accounts, result.goal)
+  claim outlet.allows(river, result.setting) and laws.is_enough(river, result.setting, result.goal)
   claim result.setting.is_just_above(result.release)
   claim if result.verdict is :reached { result.goal == river.target }
 
   // If the outlet is named, it can't make the release that would be enough.
   claim if result.verdict is :outlet_too_small(needed, setting) {
-    not is_within_outlet(river, needed)
+    not outlet.allows(river, needed)
       and laws.is_enough(river, needed, river.target)
       and laws.is_enough(river, setting, river.target)
       and setting.is_just_above(needed)
@@ -217,19 +112,19 @@ pub fn make(river: River) -> Plan {
 
   claim every segment in curve_for(river) {
     every other: Ratio {
-      if segment.delivers(river.target, other) and is_within_outlet(river, other) {
+      if segment.delivers(river.target, other) and outlet.allows(river, other) {
         result.verdict is :reached and result.release.is_at_most(other)
       }
     }
   }
 
   traced = curve_for(river)
-  segments = up_to_outlet(river, traced)
+  segments = outlet.cut_curve(river, traced)
 
   needed = curve.smallest_release(traced, river.target)
-  if needed is some(release) and can_release(river, release) {
-    books = accounts_that_meet(river, segments, release, river.target)
-    setting = setting_for(river, traced, release, river.target)
+  if needed is some(release) and outlet.can_release(river, release) {
+    books = checked.accounts_that_meet(river, segments, release, river.target)
+    setting = rounding.setting_for(river, traced, release, river.target)
     return Plan {
       verdict: :reached,
       goal: river.target,
@@ -242,7 +137,7 @@ pub fn make(river: River) -> Plan {
 
   prove every segment in traced {
     every other: Ratio {
-      not (segment.delivers(river.target, other) and is_within_outlet(river, other))
+      not (segment.delivers(river.target, other) and outlet.allows(river, other))
     }
   } by {
     if needed is some(release) and river.max_release is some(most) {
@@ -253,15 +148,15 @@ pub fn make(river: River) -> Plan {
 
   verdict: Verdict = match needed {
     some(release) => {
-      _ = accounts_that_meet(river, traced, release, river.target)
-      :outlet_too_small(release, setting_for(river, traced, release, river.target))
+      _ = checked.accounts_that_meet(river, traced, release, river.target)
+      :outlet_too_small(release, rounding.setting_for(river, traced, release, river.target))
     }
     none => :river_too_small(find_limits(river, traced), curve.highest_arrival(traced))
   }
 
   goal = curve.highest_arrival(segments)
-  closest = release_for_highest(river, segments, goal)
-  books = accounts_that_meet(river, segments, closest, goal)
-  setting = setting_for(river, traced, closest, goal)
+  closest = outlet.release_for_highest(river, segments, goal)
+  books = checked.accounts_that_meet(river, segments, closest, goal)
+  setting = rounding.setting_for(river, traced, closest, goal)
   Plan { verdict, goal, release: closest, setting, accounts: books, segments }
 }

@@ -1,6 +1,7 @@
+import ./checked
 import ./description
 import ./model
-import ./river { Inflow }
+import ./river { Amount, Inflow }
 import ./samples
 
 fn answer(text: Str) -> Text {
@@ -101,7 +102,7 @@ test "the limits cut the wetland off from the dam, and a flood gets no more thro
 
   segments = relation.trace_curve(sample)
   passed = [1_000_000_000, 2_000_000_000].map(release => {
-    flood = accounts_at(sample, segments, ratio.whole(release))
+    flood = checked.accounts_at(sample, segments, ratio.whole(release))
     through = flood.passages.filter(passage => named.any(limit => limit.stretch == passage.stretch))
     through.map(passage => flood.in_units(passage.passed))
   })
@@ -114,7 +115,7 @@ test "more water would reach the wetland if it got past a named stretch" (seed: 
   sample = drawn.with_target(ratio.whole(1000)).river()
   :river_too_small(named, _) = make(sample).verdict else return
   release = ratio.whole(1_000_000_000)
-  flood = accounts_at(sample, relation.trace_curve(sample), release)
+  flood = checked.accounts_at(sample, relation.trace_curve(sample), release)
   takes: List<Amount> = flood.uses.map(use => flood.in_units(use.taken))
   for limit in named {
     stretch = sample.stretches[limit.stretch]

@@ -8,6 +8,7 @@ import ./limits { Limit }
 import ./plan { Plan }
 import ./ratio { Ratio }
 import ./river { River }
+import ./rounding
 
 pub type Precision = rounded | exact
 
@@ -60,7 +61,7 @@ fn Report.drops(self, drops: Nat) -> Text { @figure(@plan.accounts.in_units(drop
 // A release for the manager to act on mustn't be rounded again. So it only has a figure if that
 // reads back as the very same number.
 fn safe_figure(smallest: Ratio, setting: Ratio) -> Text? {
-  for places in setting.decimal_places()..=plan.max_places(smallest) {
+  for places in setting.decimal_places()..=rounding.max_places(smallest) {
     figure = setting.to_fixed(places)
     if ratio.parse_decimal(figure) == setting { return figure.with_commas() }
   }
