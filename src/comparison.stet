@@ -8,12 +8,12 @@ import ./plan { Plan }
 import ./ratio { Ratio }
 import ./relation
 import ./river { River }
-import ./rounding
+import ./rounding { Release }
 
 // The first two are for a plan that reaches the target, and the last is for one that doesn't.
 pub type Outlook =
-  // The release may be more than the outlet passes. The setting is as in a Plan.
-  | would_take(needed: Ratio, setting: Ratio)
+  // The release may be more than the outlet passes.
+  | would_take(needed: Release)
   | out_of_reach
   // This is within the outlet's limit.
   | would_deliver(most: Ratio)
@@ -34,23 +34,19 @@ fn without_licences(river: River) -> River {
 
 fn release_needed(unlicensed: River, traced: [Segment]) -> Outlook {
   claim result is not :would_deliver(_)
-  claim if result is :would_take(needed, setting) {
-    laws.is_enough(unlicensed, needed, unlicensed.target)
-      and laws.is_enough(unlicensed, setting, unlicensed.target)
-      and setting.is_just_above(needed)
-  }
+  claim if result is :would_take(needed) { needed.is_enough(unlicensed, unlicensed.target) }
 
   claim every segment in traced {
     every other: Ratio {
       if segment.delivers(unlicensed.target, other) {
-        result is :would_take(needed, _) and needed.is_at_most(other)
+        result is :would_take(needed) and needed.exact.is_at_most(other)
       }
     }
   }
 
   needed = curve.smallest_release(traced, unlicensed.target) else return :out_of_reach
   _ = checked.accounts_that_meet(unlicensed, traced, needed, unlicensed.target)
-  :would_take(needed, rounding.setting_for(unlicensed, traced, needed, unlicensed.target))
+  :would_take(rounding.round_up(unlicensed, traced, needed, unlicensed.target))
 }
 
 // Some release that the dam can make would deliver this much on the river without licences.
@@ -96,10 +92,8 @@ pub fn make(river: River, answer: Plan) -> Comparison? {
   }
 
   // What's promised is true of the river without licences, shared by rank.
-  claim if result?.outlook is some(:would_take(needed, setting)) {
-    laws.is_enough(without_licences(river), needed, river.target)
-      and laws.is_enough(without_licences(river), setting, river.target)
-      and setting.is_just_above(needed)
+  claim if result?.outlook is some(:would_take(needed)) {
+    needed.is_enough(without_licences(river), river.target)
   }
 
   claim if result?.outlook is some(:would_deliver(most)) {
@@ -108,24 +102,30 @@ pub fn make(river: River, answer: Plan) -> Comparison? {
 
   // By that river's curve, no smaller release would do, and it's only out of reach if none would.
   claim if result is some(found) and answer.verdict is :reached {
-    every segment in relation.trace_curve(without_licences(river), answer.release, river.target) {
+    every segment in relation.trace_curve(
+      without_licences(river),
+      answer.release.exact,
+      river.target,
+    ) {
       every other: Ratio {
         if segment.delivers(river.target, other) {
-          found.outlook is :would_take(needed, _) and needed.is_at_most(other)
+          found.outlook is :would_take(needed) and needed.exact.is_at_most(other)
         }
       }
     }
   }
 
   claim if result?.outlook is some(:out_of_reach) {
-    curve.is_endless(relation.trace_curve(without_licences(river), answer.release, river.target))
+    curve.is_endless(
+      relation.trace_curve(without_licences(river), answer.release.exact, river.target)
+    )
   }
 
   if not river.has_licences() { return none }
 
   unlicensed = without_licences(river)
   traced = if answer.verdict is :reached {
-    relation.trace_curve(unlicensed, answer.release, river.target)
+    relation.trace_curve(unlicensed, answer.release.exact, river.target)
   } else {
     relation.trace_curve(unlicensed, river.max_release)
   }
@@ -136,6 +136,6 @@ pub fn make(river: River, answer: Plan) -> Comparison? {
     :would_deliver(most_delivered(river, unlicensed, traced))
   }
 
-  books = checked.accounts_at(unlicensed, traced, answer.release)
+  books = checked.accounts_at(unlicensed, traced, answer.release.exact)
   Comparison { outlook, changes: changed_takes(river, answer.accounts, books) }
 }

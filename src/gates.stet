@@ -41,7 +41,7 @@ fn smallest_setting(segments: [Segment], target: Ratio, step: Step) -> Ratio? {
 // Returns none if there's no step, or if no release is needed.
 pub fn advise(river: River, answer: Plan) -> Advice? {
   claim (result is none)
-    == (river.gate_step is none or (answer.verdict is :reached and answer.release.is_zero()))
+    == (river.gate_step is none or (answer.verdict is :reached and answer.release.exact.is_zero()))
 
   // The dam can make the setting, and it meets the target.
   claim if result is some(:set_to(setting, _)) {
@@ -66,7 +66,7 @@ pub fn advise(river: River, answer: Plan) -> Advice? {
 
   step = try river.gate_step
   if answer.verdict is not :reached { return :no_setting }
-  if answer.release.is_zero() { return none }
+  if answer.release.exact.is_zero() { return none }
 
   setting = smallest_setting(answer.segments, river.target, step) else return :no_setting
   if not outlet.can_release(river, setting) { panic("the segments stop at the outlet's limit") }

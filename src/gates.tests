@@ -91,7 +91,7 @@ fn expect_models_advice(sample: Sample, step: Ratio, tries: Size) {
 type Eighths = Size where 1 <= it <= 12
 
 fn step_for(sample: Sample, eighths: Eighths) -> Ratio {
-  release = plan.make(sample.with_outlet(none).river()).release
+  release = plan.make(sample.with_outlet(none).river()).release.exact
   if release.is_zero() { return ratio.whole(eighths) }
   release.times(ratio.whole(eighths)).over(ratio.whole(8)).rounded(6, :ceiling)
 }

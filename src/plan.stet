@@ -8,12 +8,12 @@ import ./outlet
 import ./ratio { Ratio }
 import ./relation
 import ./river { River }
-import ./rounding
+import ./rounding { Release }
 
 pub type Verdict =
   | reached
-  // The river could carry it, but the dam can't release it. The setting is as in a Plan.
-  | outlet_too_small(needed: Ratio, setting: Ratio)
+  // The river could carry it, but the dam can't release it.
+  | outlet_too_small(needed: Release)
   // The capacity is the most that could arrive, with an outlet of any size.
   | river_too_small(named: List<Limit>, capacity: Ratio)
 
@@ -21,8 +21,7 @@ pub type Verdict =
 pub data Plan {
   verdict: Verdict,
   goal: Ratio,  // the target, or else the most that can arrive
-  release: Ratio,
-  setting: Ratio,  // the release, rounded up to the first figure that's safe, if any is
+  release: Release,
   accounts: Accounts,
   segments: List<Segment>,  // up to the most that the dam can release
 }
@@ -55,35 +54,31 @@ fn curve_for(river: River) -> List<Segment> {
 }
 
 pub fn make(river: River) -> Plan {
-  claim laws.are_kept(result.accounts, river, result.release)
-  claim laws.honors_ranks(result.accounts, river, result.release)
+  claim laws.are_kept(result.accounts, river, result.release.exact)
+  claim laws.honors_ranks(result.accounts, river, result.release.exact)
 
   // `description.read` refuses a river that flows on from the wetland.
   claim if not laws.has_way_out(river, river.wetland) {
     laws.licences_only_share_arrival(result.accounts, river)
   } by {
-    accounts.licences_use_no_water(river, result.accounts, result.release)
+    accounts.licences_use_no_water(river, result.accounts, result.release.exact)
   }
 
   // The dam can make the release, both exactly and as it's rounded, and either way it's enough.
-  claim outlet.allows(river, result.release) and laws.delivers(result.accounts, result.goal)
-  claim outlet.allows(river, result.setting) and laws.is_enough(river, result.setting, result.goal)
-  claim result.setting.is_just_above(result.release)
+  claim result.release.is_within_outlet(river) and result.release.is_enough(river, result.goal)
+  claim laws.delivers(result.accounts, result.goal)
   claim if result.verdict is :reached { result.goal == river.target }
 
   // If the outlet is named, it can't make the release that would be enough.
-  claim if result.verdict is :outlet_too_small(needed, setting) {
-    not outlet.allows(river, needed)
-      and laws.is_enough(river, needed, river.target)
-      and laws.is_enough(river, setting, river.target)
-      and setting.is_just_above(needed)
+  claim if result.verdict is :outlet_too_small(needed) {
+    not outlet.allows(river, needed.exact) and needed.is_enough(river, river.target)
   }
 
   // Nor does it ask for a larger outlet than it has to.
-  claim if result.verdict is :outlet_too_small(needed, _) {
+  claim if result.verdict is :outlet_too_small(needed) {
     every segment in curve_for(river) {
       every other: Ratio {
-        if segment.delivers(river.target, other) { needed.is_at_most(other) }
+        if segment.delivers(river.target, other) { needed.exact.is_at_most(other) }
       }
     }
   }
@@ -107,13 +102,13 @@ pub fn make(river: River) -> Plan {
 
   // By the curve, that release is enough. If any that the dam can make is, it's the smallest.
   claim if result.verdict is :reached {
-    any segment in curve_for(river) { segment.delivers(river.target, result.release) }
+    any segment in curve_for(river) { segment.delivers(river.target, result.release.exact) }
   }
 
   claim every segment in curve_for(river) {
     every other: Ratio {
       if segment.delivers(river.target, other) and outlet.allows(river, other) {
-        result.verdict is :reached and result.release.is_at_most(other)
+        result.verdict is :reached and result.release.exact.is_at_most(other)
       }
     }
   }
@@ -122,17 +117,10 @@ pub fn make(river: River) -> Plan {
   segments = outlet.cut_curve(river, traced)
 
   needed = curve.smallest_release(traced, river.target)
-  if needed is some(release) and outlet.can_release(river, release) {
-    books = checked.accounts_that_meet(river, segments, release, river.target)
-    setting = rounding.setting_for(river, traced, release, river.target)
-    return Plan {
-      verdict: :reached,
-      goal: river.target,
-      release,
-      setting,
-      accounts: books,
-      segments,
-    }
+  if needed is some(exact) and outlet.can_release(river, exact) {
+    books = checked.accounts_that_meet(river, segments, exact, river.target)
+    release = rounding.round_up(river, traced, exact, river.target)
+    return Plan { verdict: :reached, goal: river.target, release, accounts: books, segments }
   }
 
   prove every segment in traced {
@@ -140,16 +128,16 @@ pub fn make(river: River) -> Plan {
       not (segment.delivers(river.target, other) and outlet.allows(river, other))
     }
   } by {
-    if needed is some(release) and river.max_release is some(most) {
+    if needed is some(exact) and river.max_release is some(most) {
       // The smallest release that would do is already more than the outlet passes.
-      ratio.order_is_transitive(release, other, most)
+      ratio.order_is_transitive(exact, other, most)
     }
   }
 
   verdict: Verdict = match needed {
-    some(release) => {
-      _ = checked.accounts_that_meet(river, traced, release, river.target)
-      :outlet_too_small(release, rounding.setting_for(river, traced, release, river.target))
+    some(exact) => {
+      _ = checked.accounts_that_meet(river, traced, exact, river.target)
+      :outlet_too_small(rounding.round_up(river, traced, exact, river.target))
     }
     none => :river_too_small(find_limits(river, traced), curve.highest_arrival(traced))
   }
@@ -157,6 +145,6 @@ pub fn make(river: River) -> Plan {
   goal = curve.highest_arrival(segments)
   closest = outlet.release_for_highest(river, segments, goal)
   books = checked.accounts_that_meet(river, segments, closest, goal)
-  setting = rounding.setting_for(river, traced, closest, goal)
-  Plan { verdict, goal, release: closest, setting, accounts: books, segments }
+  release = rounding.round_up(river, traced, closest, goal)
+  Plan { verdict, goal, release, accounts: books, segments }
 }

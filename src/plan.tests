@@ -9,12 +9,12 @@ fn answer(text: Str) -> Text {
   found = make(described)
   verdict = match found.verdict {
     :reached => "reached"
-    :outlet_too_small(needed, _) => "needs {needed}"
+    :outlet_too_small(needed) => "needs {needed.exact}"
     :river_too_small(named, _) =>
       named.map(limit => "{described.stretches[limit.stretch].name} {limit.blockage}").join(", ")
   }
 
-  "{verdict}: {found.release} gives {found.accounts.in_units(found.accounts.delivered)}"
+  "{verdict}: {found.release.exact} gives {found.accounts.in_units(found.accounts.delivered)}"
 }
 
 test "the outlet has to be able to make the release" {
@@ -64,15 +64,15 @@ test "the model agrees that the release is enough, and that no smaller one is" (
   set_time_limit(120s)
   sample = each(samples.draw(seed), samples.draw_licensed(seed))
   found = make(sample.river())
-  arrival = model.outcome(sample, found.release).arrival
+  arrival = model.outcome(sample, found.release.exact).arrival
   expect arrival == found.accounts.in_units(found.accounts.delivered)
   expect (found.verdict is :reached) == not arrival.is_below(sample.target)
-  expect sample.allows(found.release)
+  expect sample.allows(found.release.exact)
 
-  if found.release.is_positive() {
+  if found.release.exact.is_positive() {
     goal = if found.verdict is :reached { sample.target } else { arrival }
     for millionths in [0, 250_000, 500_000, 750_000, 999_999] {
-      less = found.release.times(ratio.whole(millionths)).over(ratio.whole(1_000_000))
+      less = found.release.exact.times(ratio.whole(millionths)).over(ratio.whole(1_000_000))
       expect model.outcome(sample, less).arrival.is_below(goal)
     }
   }
@@ -142,7 +142,7 @@ test "a choke isn't named if it never fills, or if there's a way around it" {
 test "the model can manage a river with six users, three spills and many drains" {
   sample = samples.draw(766_737)
   found = make(sample.river())
-  expect model.outcome(sample, found.release).arrival == found.goal
+  expect model.outcome(sample, found.release.exact).arrival == found.goal
 }
 
 test "the model can manage tangled rivers with licences" {

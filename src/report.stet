@@ -8,11 +8,16 @@ import ./limits { Limit }
 import ./plan { Plan }
 import ./ratio { Ratio }
 import ./river { River }
-import ./rounding
+import ./rounding { Release }
 
 pub type Precision = rounded | exact
 
-type Report { river: read River, plan: read Plan, precision: Precision }
+type Report {
+  river: read River,
+  plan: read Plan,
+  precision: Precision,
+  has_rough_release: Bool = false,  // whether any release so far was written as "about"
+}
 
 pub fn write(
   river: River,
@@ -21,18 +26,20 @@ pub fn write(
   compared: Comparison?,
   precision: Precision,
 ) -> Text {
-  report = Report { river, plan: answer, precision }
+  var report = Report { river, plan: answer, precision }
+  var opening = report.headline()
+  if advice is some(found) { opening.add(report.gate_setting(found)) }
+  if compared is some(found) { opening.add(report.outlook(found)) }
+
   sections = [
-    report.headline()
-      + (advice.map(found => report.gate_setting(found)) else "")
-      + (compared.map(found => report.outlook(found)) else ""),
+    opening,
     report.balance(),
     report.users(),
     report.licences(),
     compared.map(found => report.changed_takes(found)) else "",
     report.relation(),
     report.useless_ranges(),
-    report.footnote(compared),
+    report.footnote(),
   ]
   sections.filter(section => not section.is_empty()).join("\n")
 }
@@ -53,29 +60,22 @@ fn Report.rounded_down(self, value: Ratio) -> Text {
 fn Report.as_given(self, value: Ratio, min_places: Size = 0) -> Text {
   var places = min_places
   while value.rounded(places, :down) != value { places += 1 }
-  "{value.to_fixed(places).with_commas()} {@river.unit}"
+  digits = value.to_fixed(places)
+
+  // A release that the manager acts on has to be the very number that was checked.
+  if ratio.parse_decimal(digits) != value { panic("a figure in full reads back as itself") }
+  "{digits.with_commas()} {@river.unit}"
 }
 
 fn Report.drops(self, drops: Nat) -> Text { @figure(@plan.accounts.in_units(drops)) }
 
-// A release for the manager to act on mustn't be rounded again. So it only has a figure if that
-// reads back as the very same number.
-fn safe_figure(smallest: Ratio, setting: Ratio) -> Text? {
-  for places in setting.decimal_places()..=rounding.max_places(smallest) {
-    figure = setting.to_fixed(places)
-    if ratio.parse_decimal(figure) == setting { return figure.with_commas() }
-  }
+// Every release in the opening lines is written here, so the footnote knows of each rough one.
+fn Report.release(edit self, release: Release) -> Text {
+  if @precision is :exact { return "{release.exact} {@river.unit}" }
+  if release.safe_figure is some(figure) { return @as_given(figure, figure.decimal_places()) }
 
-  none
-}
-
-fn Report.to_set(self, smallest: Ratio, setting: Ratio) -> Text {
-  if @precision is :exact { return "{smallest} {@river.unit}" }
-
-  match safe_figure(smallest, setting) {
-    some(figure) => "{figure} {@river.unit}"
-    none => "about {@rounded_down(smallest)} (exactly {smallest})"
-  }
+  @has_rough_release = true
+  "about {@rounded_down(release.exact)} (exactly {release.exact})"
 }
 
 fn Report.limit(self, limit: Limit) -> Text {
@@ -96,13 +96,13 @@ fn Report.outlet_limit(self, remedy: Str) -> Text {
   "Limiting stretch: the outlet of {dam} passes at most {@as_given(most)}, and {remedy}.\n"
 }
 
-fn Report.headline(self) -> Text {
+fn Report.headline(edit self) -> Text {
   dam = @river.places[@river.dam]
   wetland = @river.places[@river.wetland]
   target = @as_given(@river.target)
-  release = @to_set(@plan.release, @plan.setting)
+  release = @release(@plan.release)
   causes = match @plan.verdict {
-    :reached if @plan.release.is_zero() =>
+    :reached if @plan.release.exact.is_zero() =>
       return "No release is needed: {wetland} gets its {target} without one.\n"
     :reached => return "Release {release} from {dam} to get {target} to {wetland}.\n"
     :river_too_small(found, capacity) => {
@@ -113,7 +113,10 @@ fn Report.headline(self) -> Text {
 
       lines.join("")
     }
-    :outlet_too_small(needed, setting) => @outlet_limit("it would take {@to_set(needed, setting)}")
+    :outlet_too_small(needed) => {
+      remedy = "it would take {@release(needed)}"
+      @outlet_limit(remedy)
+    }
   }
 
   "The target of {target} at {wetland} can't be reached.\n{causes}"
@@ -140,9 +143,9 @@ fn Report.gate_setting(self, advice: Advice) -> Text {
   "Set the gates to {@as_given(setting)} to meet the target: {promised} will arrive.\n"
 }
 
-fn Report.outlook(self, compared: Comparison) -> Text {
+fn Report.outlook(edit self, compared: Comparison) -> Text {
   outcome = match compared.outlook {
-    :would_take(needed, setting) => "it would take {@to_set(needed, setting)}"
+    :would_take(needed) => "it would take {@release(needed)}"
     :out_of_reach => "no release would reach it"
     :would_deliver(most) => "the most that can arrive is {@rounded_down(most)}"
   }
@@ -315,22 +318,14 @@ fn Report.useless_ranges(self) -> Text {
   section("Where extra water achieves nothing ({@river.unit})", rows, [:right])
 }
 
-// Whether any release in the opening lines is given as "about".
-fn has_rough_release(answer: Plan, compared: Comparison?) -> Bool {
-  var releases: List<(Ratio, Ratio)> = [(answer.release, answer.setting)]
-  if answer.verdict is :outlet_too_small(needed, setting) { releases.push((needed, setting)) }
-  if compared?.outlook is some(:would_take(needed, setting)) { releases.push((needed, setting)) }
-  releases.any(((smallest, setting)) => safe_figure(smallest, setting) is none)
-}
-
-fn Report.footnote(self, compared: Comparison?) -> Text {
+fn Report.footnote(self) -> Text {
   if @precision is :exact { return "" }
 
-  rounding = if has_rough_release(@plan, compared) {
+  direction = if @has_rough_release {
     "a release after \"about\" is rounded down"
   } else {
     "the release at the top is rounded up"
   }
 
-  "Figures are rounded, and {rounding}. --exact gives fractions.\n"
+  "Figures are rounded, and {direction}. --exact gives fractions.\n"
 }

@@ -227,7 +227,7 @@ test "the release as it's printed is enough, and the dam can make it" (seed: u32
 test "that holds with an outlet that's only just large enough, or only just too small" (seed: u32) {
   set_time_limit(120s)
   sample = samples.draw(seed)
-  release = plan.make(sample.with_outlet(none).river()).release
+  release = plan.make(sample.with_outlet(none).river()).release.exact
   for rounding in [Round.floor, :ceiling] {
     expect_safe_headline(sample.with_outlet(release.rounded(4, rounding)))
   }
@@ -263,7 +263,7 @@ test "each release is the first safe figure, however close it is to the outlet's
   sample = each(samples.draw(seed), samples.draw_licensed(seed))
   expect_first_safe_figures(sample)
 
-  release = plan.make(sample.with_outlet(none).river()).release
+  release = plan.make(sample.with_outlet(none).river()).release.exact
   for rounding in [Round.floor, :ceiling] {
     expect_first_safe_figures(sample.with_outlet(release.rounded(places, rounding)))
   }
@@ -277,7 +277,7 @@ test "each release is the first safe figure, however close it is to a peak" (
   set_time_limit(120s)
   peaked_river = samples.draw_peaked(seed, is_choked)
   peak = peaked_river.target
-  tip = plan.make(peaked_river.river()).release
+  tip = plan.make(peaked_river.river()).release.exact
   hair = peak.over(ratio.whole(10.pow(places))).rounded(20, :ceiling)
   outlets: List<Ratio?> = [none, tip.rounded(places, :floor), tip.rounded(places, :ceiling)]
   for target in [peak.minus(hair), peak, peak.plus(hair)] {
@@ -292,7 +292,7 @@ test "each release is the first safe figure, however close it is to a peak" (
 test "the outlet is named just if it keeps water from a wetland that's short" (seed: u32) {
   set_time_limit(120s)
   unlimited = each(samples.draw(seed), samples.draw_licensed(seed)).with_outlet(none)
-  best = plan.make(unlimited.river()).release
+  best = plan.make(unlimited.river()).release.exact
   most = model.outcome(unlimited, best).arrival
   for outlet in [ratio.zero(), best.over(ratio.whole(2)), best.plus(ratio.one())] {
     sample = unlimited.with_outlet(outlet.rounded(2, :floor))
@@ -326,7 +326,7 @@ test "a larger outlet is said to deliver the most that can arrive, and never mor
   sample = samples.draw(seed).with_outlet(none).with_target(ratio.whole(1000))
   best = plan.make(sample.river())
   if best.verdict is :reached { return }
-  expect_true_promise(sample, most: model.outcome(sample, best.release).arrival)
+  expect_true_promise(sample, most: model.outcome(sample, best.release.exact).arrival)
 }
 
 test "that holds where the arrival peaks and then falls for good" (seed: u32) {
@@ -484,13 +484,13 @@ fn expect_true_outlook(sample: samples.Sample, seed: u32) {
 
   var shown = "no release would reach it", fraction = copy shown
   if rounded[0].contains("can't be reached") {
-    most = model.outcome(sample, plan.make(sample.river()).release).arrival
+    most = model.outcome(sample, plan.make(sample.river()).release.exact).arrival
     figure = most.rounded(most.decimal_places(), :floor).to_fixed(most.decimal_places())
     shown = "the most that can arrive is {figure.with_commas()} ML/day"
     fraction = "the most that can arrive is {most} ML/day"
   } else {
     unlimited = sample.with_outlet(none)
-    needed = plan.make(unlimited.river()).release
+    needed = plan.make(unlimited.river()).release.exact
     if not model.outcome(unlimited, needed).arrival.is_below(sample.target) {
       shown = "it would take {model.release_to_set(unlimited, needed, sample.target)}"
       fraction = "it would take {needed} ML/day"
@@ -513,7 +513,7 @@ test "the opening lines end with what the same river would do without licences" 
   )
   expect_true_outlook(sample, seed)
 
-  release = plan.make(sample.with_outlet(none).river()).release
+  release = plan.make(sample.with_outlet(none).river()).release.exact
   for rounding in [Round.floor, :ceiling] {
     expect_true_outlook(sample.with_outlet(release.rounded(places, rounding)), seed)
   }
@@ -677,7 +677,7 @@ test "what a report says about its own rounding is true" (
 ) {
   set_time_limit(120s)
   drawn = each(samples.draw(seed), samples.draw_peaked(seed, is_choked)).with_outlet(none)
-  release = plan.make(drawn.river()).release
+  release = plan.make(drawn.river()).release.exact
   outlets: List<Ratio?> = [none, release.rounded(places, :floor), release.rounded(places, :ceiling)]
   for outlet in outlets {
     sample = drawn.with_outlet(outlet)
