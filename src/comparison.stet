@@ -1,5 +1,4 @@
 // Works out what the same description would come to with no licences.
-import ./accounts { Accounts }
 import ./checked
 import ./curve { Segment }
 import ./laws
@@ -32,6 +31,11 @@ fn without_licences(river: River) -> River {
   River { ..river, max_release: none, users: river.users.filter(user => not user.is_licence) }
 }
 
+// The changed takes are read at the plan's release, and `release_needed` looks for the target.
+fn curve_to_target(unlicensed: River, answer: Plan) -> List<Segment> {
+  relation.trace_curve(unlicensed, :to_release_and_target(answer.release.exact))
+}
+
 fn release_needed(unlicensed: River, traced: [Segment]) -> Outlook {
   claim result is not :would_deliver(_)
   claim if result is :would_take(needed) { needed.is_enough(unlicensed, unlicensed.target) }
@@ -47,6 +51,12 @@ fn release_needed(unlicensed: River, traced: [Segment]) -> Outlook {
   needed = curve.smallest_release(traced, unlicensed.target) else return :out_of_reach
   _ = checked.accounts_that_meet(unlicensed, traced, needed, unlicensed.target)
   :would_take(rounding.round_up(unlicensed, traced, needed, unlicensed.target))
+}
+
+// `most_delivered` looks at every release that the dam can make, and the plan's is one of those.
+fn curve_to_outlet(river: River, unlicensed: River) -> List<Segment> {
+  most = river.max_release else return relation.trace_curve(unlicensed, :whole)
+  relation.trace_curve(unlicensed, :to_release(most))
 }
 
 // Some release that the dam can make would deliver this much on the river without licences.
@@ -67,7 +77,11 @@ fn most_delivered(river: River, unlicensed: River, traced: [Segment]) -> Ratio {
   highest
 }
 
-fn changed_takes(river: River, with_them: Accounts, without_them: Accounts) -> List<Change> {
+// Accounts list the users in their river's order, and `without_licences` keeps that order. So with
+// the licences left out, each user is at the same position in both accounts.
+fn changed_takes(river: River, answer: Plan, unlicensed: River, traced: [Segment]) -> List<Change> {
+  with_them = answer.accounts
+  without_them = checked.accounts_at(unlicensed, traced, answer.release.exact)
   var changes = List<Change>()
   for at, use in with_them.uses.filter(each => not river.users[each.user].is_licence) {
     before = without_them.in_units(without_them.uses[at].taken)
@@ -102,11 +116,7 @@ pub fn make(river: River, answer: Plan) -> Comparison? {
 
   // By that river's curve, no smaller release would do, and it's only out of reach if none would.
   claim if result is some(found) and answer.verdict is :reached {
-    every segment in relation.trace_curve(
-      without_licences(river),
-      answer.release.exact,
-      river.target,
-    ) {
+    every segment in curve_to_target(without_licences(river), answer) {
       every other: Ratio {
         if segment.delivers(river.target, other) {
           found.outlook is :would_take(needed) and needed.exact.is_at_most(other)
@@ -116,26 +126,19 @@ pub fn make(river: River, answer: Plan) -> Comparison? {
   }
 
   claim if result?.outlook is some(:out_of_reach) {
-    curve.is_endless(
-      relation.trace_curve(without_licences(river), answer.release.exact, river.target)
-    )
+    curve.is_endless(curve_to_target(without_licences(river), answer))
   }
 
   if not river.has_licences() { return none }
 
   unlicensed = without_licences(river)
-  traced = if answer.verdict is :reached {
-    relation.trace_curve(unlicensed, answer.release.exact, river.target)
+  if answer.verdict is :reached {
+    traced = curve_to_target(unlicensed, answer)
+    outlook = release_needed(unlicensed, traced)
+    Comparison { outlook, changes: changed_takes(river, answer, unlicensed, traced) }
   } else {
-    relation.trace_curve(unlicensed, river.max_release)
+    traced = curve_to_outlet(river, unlicensed)
+    outlook = Outlook.would_deliver(most_delivered(river, unlicensed, traced))
+    Comparison { outlook, changes: changed_takes(river, answer, unlicensed, traced) }
   }
-
-  outlook: Outlook = if answer.verdict is :reached {
-    release_needed(unlicensed, traced)
-  } else {
-    :would_deliver(most_delivered(river, unlicensed, traced))
-  }
-
-  books = checked.accounts_at(unlicensed, traced, answer.release.exact)
-  Comparison { outlook, changes: changed_takes(river, answer.accounts, books) }
 }

@@ -75,7 +75,7 @@ test "a release is called useless just if a smaller one would do" (
 }
 
 test "the same holds on random rivers" (seed: u32) {
-  segments = relation.trace_curve(samples.random_river(seed))
+  segments = relation.trace_curve(samples.random_river(seed), :whole)
   grid = List.filled_by(60, release => ratio.whole(release))
   expect_right_ranges(segments, grid + segments.map(segment => segment.start))
 }

@@ -45,12 +45,16 @@ pub spec fn are_limits(named: [Limit], river: River) -> Bool {
   }
 }
 
-// The curve gets to the outlet's limit, and on to the target. If it never meets that, it's all
-// there.
+// The report shows every release that the dam can make, and the verdict needs the one that reaches
+// the target. If none does, that takes the whole curve to find out.
 fn curve_for(river: River) -> List<Segment> {
-  claim relation.goes_far_enough(result, river.max_release, river.target)
+  claim match river.max_release {
+    some(most) => relation.goes_far_enough(result, :to_release_and_target(most), river.target)
+    none => curve.is_endless(result)
+  }
 
-  relation.trace_curve(river, river.max_release, river.target)
+  most = river.max_release else return relation.trace_curve(river, :whole)
+  relation.trace_curve(river, :to_release_and_target(most))
 }
 
 pub fn make(river: River) -> Plan {

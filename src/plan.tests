@@ -100,7 +100,7 @@ test "the limits cut the wetland off from the dam, and a flood gets no more thro
 
   expect not cut.below_dam().has(sample.wetland)
 
-  segments = relation.trace_curve(sample)
+  segments = relation.trace_curve(sample, :whole)
   passed = [1_000_000_000, 2_000_000_000].map(release => {
     flood = checked.accounts_at(sample, segments, ratio.whole(release))
     through = flood.passages.filter(passage => named.any(limit => limit.stretch == passage.stretch))
@@ -115,7 +115,7 @@ test "more water would reach the wetland if it got past a named stretch" (seed: 
   sample = drawn.with_target(ratio.whole(1000)).river()
   :river_too_small(named, _) = make(sample).verdict else return
   release = ratio.whole(1_000_000_000)
-  flood = checked.accounts_at(sample, relation.trace_curve(sample), release)
+  flood = checked.accounts_at(sample, relation.trace_curve(sample, :whole), release)
   takes: List<Amount> = flood.uses.map(use => flood.in_units(use.taken))
   for limit in named {
     stretch = sample.stretches[limit.stretch]
@@ -148,7 +148,7 @@ test "the model can manage a river with six users, three spills and many drains"
 test "the model can manage tangled rivers with licences" {
   seed: u32 = each(1_347_101_693, 3_195_256_263, 713_219_470)
   sample = each(samples.draw(seed).with_licences(seed), samples.draw_licensed(seed))
-  for segment in relation.trace_curve(sample.river()) {
+  for segment in relation.trace_curve(sample.river(), :whole) {
     expect model.outcome(sample, segment.start).arrival == segment.arrival.at(segment.start)
   }
 }

@@ -60,7 +60,7 @@ test "the ranks are honored all along the curve, on large rivers" (seed: u32) {
   (max_places, max_users) = each((16, 16), (8, 30))
   drawn = samples.draw(seed, max_places, max_users)
   sample = each(drawn, drawn.with_licences(seed)).river()
-  for segment in relation.trace_curve(sample) {
+  for segment in relation.trace_curve(sample, :whole) {
     end = segment.end else segment.start.plus(ratio.whole(1000))
     for release in [segment.start, segment.start.plus(end).over(ratio.whole(2))] {
       books = accounts.follow(sample, release, segment.takes.map(each => each.at(release)))
@@ -74,7 +74,8 @@ test "no other way of sharing is accepted" (seed: u32) {
   sample = each(samples.draw(seed), samples.draw_licensed(seed)).river()
   var rng = random.new(seed)
   release = ratio.whole(rng.below(30))
-  fair = curve.segment_at(relation.trace_curve(sample), release).takes.map(each => each.at(release))
+  fair = curve.segment_at(relation.trace_curve(sample, :whole), release).takes
+    .map(each => each.at(release))
   for changed, user in sample.users {
     for allowance in [ratio.zero(), fair[changed].over(ratio.whole(2)), user.entitlement] {
       allowances = List.filled_by(fair.size, at => if at == changed { allowance } else { fair[at] })

@@ -101,49 +101,59 @@ fn Program.segment(self, river: River, piece: Piece, before: Piece?) -> Segment 
   }
 }
 
-// Whether the curve goes on forever. If it doesn't, it has to get to `at_least`, and so far past a
-// release that delivers the goal that rounding can't take that release off its end.
-pub spec fn goes_far_enough(segments: [Segment], at_least: Ratio?, goal: Ratio) -> Bool {
-  segments.last() is some(last)
-    and if last.end is some(end) {
-      at_least is some(release) and release.is_at_most(end) and any segment in segments {
-        any enough: Ratio {
-          segment.delivers(goal, enough)
-            and enough.is_at_most(end)
-            and not end.is_just_above(enough)
-        }
-      }
+// How much of the curve is needed. A long river may have hundreds of bends that are of no use.
+pub type Extent = whole | to_release(Ratio) | to_release_and_target(Ratio)
+
+// Whether a curve with this end goes so far past a release that delivers the target that rounding
+// can't take that release off it.
+spec fn passes_target(segments: [Segment], end: Ratio, target: Ratio) -> Bool {
+  any segment in segments {
+    any enough: Ratio {
+      segment.delivers(target, enough) and enough.is_at_most(end) and not end.is_just_above(enough)
     }
+  }
 }
 
-// Covers every release from zero up, whatever the dam's outlet allows. A long river may have
-// hundreds of bends that are of no use, so if it's given `at_least`, it stops once it has gone far
-// enough.
-pub fn trace_curve(
-  river: River,
-  at_least: Ratio? = none,
-  goal: Ratio = ratio.zero(),
-) -> List<Segment> {
-  claim goes_far_enough(result, at_least, goal)
+// A curve that goes on forever is enough for any extent.
+pub spec fn goes_far_enough(segments: [Segment], extent: Extent, target: Ratio) -> Bool {
+  last = segments.last() else return false
+  end = last.end else return true
+  match extent {
+    :whole => false
+    :to_release(release) => release.is_at_most(end)
+    :to_release_and_target(release) =>
+      release.is_at_most(end) and passes_target(segments, end, target)
+  }
+}
+
+// Starts from a release of zero, and takes no notice of the dam's outlet.
+pub fn trace_curve(river: River, extent: Extent) -> List<Segment> {
+  claim goes_far_enough(result, extent, river.target)
 
   program = state_program(river)
   var basis = Basis(program.problem), segments = List<Segment>()
   var start = ratio.zero(), before: Piece? = none, needed: Ratio? = none
   loop {
     invariant if needed is some(enough) {
-      any segment in segments { segment.delivers(goal, enough) }
+      any segment in segments { segment.delivers(river.target, enough) }
     }
 
     piece = basis.piece_from(start)
     segment = program.segment(river, piece, before)
     segments.push(segment)
     before = piece
-    start = segment.end else return segments
-    release = at_least else continue
-    if needed is none { needed = segment.smallest_release(goal) }
-    if needed is some(enough) and start.is_well_above(enough) and not start.is_below(release) {
-      return segments
+    end = segment.end else return segments
+    is_far_enough = match extent {
+      :whole => false
+      :to_release(release) => not end.is_below(release)
+      :to_release_and_target(release) => {
+        if needed is none { needed = segment.smallest_release(river.target) }
+        needed is some(enough) and end.is_well_above(enough) and not end.is_below(release)
+      }
     }
+
+    if is_far_enough { return segments }
+    start = end
   }
 }
 

@@ -6,7 +6,7 @@ import ./samples
 
 // Returns each segment's start, and the takes and the arrival there.
 fn bends(lines: Str) -> List<Text> {
-  trace_curve(description.read("dam D\nwetland W: needs 1\n{lines}")).map(segment => {
+  trace_curve(description.read("dam D\nwetland W: needs 1\n{lines}"), :whole).map(segment => {
     takes = segment.takes.map(each => each.at(segment.start))
     "{segment.start}: {takes} {segment.arrival.at(segment.start)}"
   })
@@ -16,7 +16,8 @@ test "a threshold bends the curve" {
   described = description.read(
     "dam D\nwetland W: needs 1\nstretch s: from D, to W, spills 50% above 100, loses 10%"
   )
-  expect trace_curve(described).map(each => "{each.start} {each.arrival.slope} {each.spilling}")
+  expect trace_curve(described, :whole)
+      .map(each => "{each.start} {each.arrival.slope} {each.spilling}")
     == ["0 9/10 []", "100 9/20 [0]"]
 }
 
@@ -119,7 +120,7 @@ test "the takes and the arrival match the model's, all along the curve" (seed: u
   set_time_limit(120s)
   sample = each(samples.draw(seed), samples.draw_licensed(seed))
   described = sample.river()
-  segments = trace_curve(described)
+  segments = trace_curve(described, :whole)
   expect segments[0].start.is_zero()
   for index, segment in segments {
     expect segment.end == segments.get(index + 1)?.start
@@ -139,7 +140,7 @@ test "the takes and the arrival match the model's, all along the curve" (seed: u
 
 test "the river can really supply those takes, and then delivers that arrival" (seed: u32) {
   sample = each(samples.draw(seed), samples.draw_licensed(seed)).river()
-  for segment in trace_curve(sample) {
+  for segment in trace_curve(sample, :whole) {
     for release in probes(segment) {
       takes = segment.takes.map(each => each.at(release))
       found = accounts.follow(sample, release, takes.map(each => each))
@@ -154,8 +155,8 @@ test "nobody loses water because a junior joins the river" (seed: u32) {
   sample = samples.random_river(seed)
   if sample.users.is_empty() { return }
   seniors = sample.users[..sample.users.size - 1]
-  before = trace_curve(River { ..sample, users: seniors })
-  for segment in trace_curve(sample) {
+  before = trace_curve(River { ..sample, users: seniors }, :whole)
+  for segment in trace_curve(sample, :whole) {
     for release in probes(segment) {
       // A junior's drain may help someone, so the most senior user who notices has to gain.
       for index, had in curve.segment_at(before, release).takes {
@@ -172,7 +173,7 @@ test "licences cost nothing to a user who outranks them all, or to the wetland" 
   sample = each(samples.draw(seed), samples.draw(seed, max_places: 16, max_users: 16))
   licensed = sample.with_licences(seed).river()
   seniors = licensed.users.find_where(user => user.is_licence) else panic("there's a licence")
-  (curve_with, curve_without) = (trace_curve(licensed), trace_curve(sample.river()))
+  (curve_with, curve_without) = (trace_curve(licensed, :whole), trace_curve(sample.river(), :whole))
   for release in (curve_with + curve_without).flat_map(segment => probes(segment)) {
     now = curve.segment_at(curve_with, release)
     before = curve.segment_at(curve_without, release)
@@ -183,28 +184,42 @@ test "licences cost nothing to a user who outranks them all, or to the wetland" 
   }
 }
 
-test "a curve stops once it's past the release and the goal that it's given" {
-  described = description.read("""
+// This has bends at releases of 100, 200 and 300.
+fn three_spills(target: Str) -> River {
+  description.read("""
     dam D
-    wetland W: needs 1
+    wetland W: needs {target}
     stretch a: from D, to A, spills 50% above 300
     stretch b: from A, to B, spills 50% above 200
     stretch c: from B, to W, spills 50% above 100
     """)
-  (at_least, goal, count) = each(
+}
+
+test "a curve to a release and the target stops once it's past both" {
+  (release, target, count) = each(
     (100, "99.99", 1),
     (100, "99.991", 2),  // This could be rounded up to the bend.
     (101, "0", 2),
     (0, "160", 3),
     (0, "1000", 4),
   )
-  amount = ratio.parse_decimal(goal) else panic("the goal is a number")
-  expect trace_curve(described, ratio.whole(at_least), amount).size == count
+  extent = Extent.to_release_and_target(ratio.whole(release))
+  expect trace_curve(three_spills(target), extent).size == count
+}
+
+test "a curve to a release alone stops there, whatever the target" {
+  (release, count) = each((0, 1), (100, 1), (101, 2), (301, 4))
+  extent = Extent.to_release(ratio.whole(release))
+  expect trace_curve(three_spills(each("0", "1000")), extent).size == count
 }
 
 test "a curve that stops early is the start of the whole one" (seed: u32, at_least: u8) {
   drawn = samples.draw(seed, max_places: 16, max_users: 16)
   sample = each(drawn, drawn.with_licences(seed), samples.draw_peaked(seed, false)).river()
-  start = trace_curve(sample, ratio.whole(at_least), sample.target)
-  expect start == trace_curve(sample)[..start.size]
+  release = ratio.whole(at_least)
+  whole = trace_curve(sample, :whole)
+  for extent in [Extent.to_release(release), :to_release_and_target(release)] {
+    start = trace_curve(sample, extent)
+    expect start == whole[..start.size]
+  }
 }
