@@ -47,13 +47,13 @@ pub fn Accounts.in_units(self, drops: Nat) -> Ratio {
 pub fn Accounts.uses_downstream(self, river: River) -> List<Use> {
   claim is_permutation(result, @uses)
 
-  @uses.sorted_by(use => river.step_of(river.users[use.user].at))
+  @uses.sorted_by(use => river.stage_of(river.users[use.user].at))
 }
 
 pub fn Accounts.passages_downstream(self, river: River) -> List<Passage> {
   claim is_permutation(result, @passages)
 
-  @passages.sorted_by(passage => river.step_of(river.stretches[passage.stretch].from))
+  @passages.sorted_by(passage => river.stage_of(river.stretches[passage.stretch].from))
 }
 
 // A drop has to divide each amount, and then go through every percentage that water may meet.
@@ -169,8 +169,8 @@ fn blank_passage(stretch: Size) -> Passage {
 // Returns what the users leave.
 fn Ledger.serve_users(edit self, river: River, place: Place, allowances: [Amount]) -> Nat {
   proved require place < river.places.size and @pools.size == river.places.size
-  proved require @has_uses(river, river.step_of(place), 0)
-  claim @has_uses(river, river.step_of(place) + 1, 0)
+  proved require @has_uses(river, river.stage_of(place), 0)
+  claim @has_uses(river, river.stage_of(place) + 1, 0)
   claim @has_only_served(old self, river, place, result)
   claim @passages == old @passages and @junctions == old @junctions
   claim @drops_per_unit == old @drops_per_unit
@@ -178,7 +178,7 @@ fn Ledger.serve_users(edit self, river: River, place: Place, allowances: [Amount
   // What's returned here comes back below the users, so it's never available to them.
   var available = @pools[place]
   for index, user in river.users {
-    invariant @has_uses(river, river.step_of(place), index)
+    invariant @has_uses(river, river.stage_of(place), index)
     invariant @has_only_served(old self, river, place, available)
 
     if user.at != place { continue }
@@ -194,8 +194,8 @@ fn Ledger.serve_users(edit self, river: River, place: Place, allowances: [Amount
 
 fn Ledger.send_on(edit self, river: River, place: Place) {
   proved require place < river.places.size and @pools.size == river.places.size
-  proved require @has_passages(river, river.step_of(place), 0)
-  claim @has_passages(river, river.step_of(place) + 1, 0)
+  proved require @has_passages(river, river.stage_of(place), 0)
+  claim @has_passages(river, river.stage_of(place) + 1, 0)
   claim @has_only_sent(old self, river, place)
   claim if laws.has_way_out(river, place) {
     @pools[place].value() == 0
@@ -209,7 +209,7 @@ fn Ledger.send_on(edit self, river: River, place: Place) {
   if not river.stretches.any(stretch => stretch.from == place) { return }
   leaving = @junctions[place].leaving
   for index, stretch in river.stretches {
-    invariant @has_passages(river, river.step_of(place), index)
+    invariant @has_passages(river, river.stage_of(place), index)
     invariant @has_only_sent(old self, river, place)
 
     if stretch.from != place { continue }
@@ -229,8 +229,9 @@ fn Ledger.settle(
   allowances: [Amount],
   supplies: ProofOnly<List<Nat>>,
 ) {
-  proved require place < river.places.size and @is_done_above(river, supplies, river.step_of(place))
-  claim @is_done_above(river, supplies, river.step_of(place) + 1)
+  proved require place < river.places.size
+    and @is_done_above(river, supplies, river.stage_of(place))
+  claim @is_done_above(river, supplies, river.stage_of(place) + 1)
   claim @drops_per_unit == old @drops_per_unit
 
   left = @serve_users(river, place, allowances)
@@ -284,11 +285,11 @@ pub fn follow(river: River, release: Amount, allowances: [Amount]) -> Accounts {
   supplies = supply(river, released, inflows)
 
   var ledger = Ledger(river, supplies, drops_per_unit)
-  for step, place in river.flow_order {
+  for stage, place in river.flow_order {
     invariant ledger.drops_per_unit == drops_per_unit
-    invariant ledger.is_done_above(river, supplies, step)
+    invariant ledger.is_done_above(river, supplies, stage)
 
-    prove river.step_of(place) == step
+    prove river.stage_of(place) == stage
     ledger.settle(river, place, allowances, proof_only(supplies))
   }
 

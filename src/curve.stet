@@ -1,7 +1,7 @@
 // The relation between release and arrival, as straight segments that join end to end.
 import ./line { Line }
 import ./ratio { Ratio }
-import ./river { Step }
+import ./river { GateStep }
 
 // Both ends belong to a segment, and one with no end goes on forever.
 pub data Segment {
@@ -27,21 +27,23 @@ pub spec fn is_endless(segments: [Segment]) -> Bool {
   segments.last() is some(last) and last.end is none
 }
 
-pub fn Segment.covers(self, release: Ratio) -> Bool {
+pub fn Segment.includes(self, release: Ratio) -> Bool {
   claim result == @spans(release)
 
   not release.is_below(@start) and not (@end is some(end) and end.is_below(release))
 }
 
 pub fn segment_at(segments: [Segment], release: Ratio) -> read Segment {
-  segments.first_where(segment => segment.covers(release))
-    else panic("the segments cover every release that the dam can make")
+  segments.first_where(segment => segment.includes(release))
+    else panic("the segments include every release that the dam can make")
 }
 
 pub fn is_enough(segments: [Segment], target: Ratio, release: Ratio) -> Bool {
   claim result == any segment in segments { segment.delivers(target, release) }
 
-  segments.any(segment => segment.covers(release) and segment.arrival.is_enough_at(target, release))
+  segments.any(
+    segment => segment.includes(release) and segment.arrival.is_enough_at(target, release)
+  )
 }
 
 pub fn Segment.smallest_release(self, target: Ratio) -> Ratio? {
@@ -51,7 +53,7 @@ pub fn Segment.smallest_release(self, target: Ratio) -> Ratio? {
   }
 
   if @arrival.is_enough_at(target, @start) {
-    return if @covers(@start) { @start } else { none }
+    return if @includes(@start) { @start } else { none }
   }
 
   if not @arrival.slope.is_positive() {
@@ -75,7 +77,7 @@ pub fn Segment.smallest_release(self, target: Ratio) -> Ratio? {
     if @end is some(end) { ratio.order_is_transitive(crossing, other, end) }
   }
 
-  if @covers(crossing) { crossing } else { none }
+  if @includes(crossing) { crossing } else { none }
 }
 
 proof fn delivers_between(segment: Segment, target: Ratio, low: Ratio, middle: Ratio, high: Ratio) {
@@ -88,7 +90,7 @@ proof fn delivers_between(segment: Segment, target: Ratio, low: Ratio, middle: R
 }
 
 // Returns the smallest release in this segment that's enough, and is a whole number of steps.
-pub fn Segment.smallest_setting(self, target: Ratio, step: Step) -> Ratio? {
+pub fn Segment.smallest_setting(self, target: Ratio, step: GateStep) -> Ratio? {
   claim if result is some(found) { found.is_multiple_of(step) and @delivers(target, found) }
   claim every other: Ratio {
     if other.is_multiple_of(step) and @delivers(target, other) {
@@ -104,7 +106,7 @@ pub fn Segment.smallest_setting(self, target: Ratio, step: Step) -> Ratio? {
     delivers_between(self, target, release, setting, other)
   }
 
-  if @covers(setting) and @arrival.is_enough_at(target, setting) { setting } else { none }
+  if @includes(setting) and @arrival.is_enough_at(target, setting) { setting } else { none }
 }
 
 // Reads the curve backward, from an arrival to a release. It needn't rise all the way.
@@ -139,7 +141,7 @@ pub fn smallest_release(segments: [Segment], target: Ratio) -> Ratio? {
 pub fn up_to(segments: [Segment], most: Ratio) -> List<Segment> {
   var kept = List<Segment>()
   for segment in segments {
-    if segment.covers(most) { return kept + [Segment { ..segment, end: most }] }
+    if segment.includes(most) { return kept + [Segment { ..segment, end: most }] }
     kept.push(segment)
   }
 

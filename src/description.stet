@@ -3,7 +3,7 @@ import graph
 import unicode
 import ./laws
 import ./ratio
-import ./river { Amount, Inflow, Place, River, Share, Spill, Step, Stretch, User }
+import ./river { Amount, Inflow, Place, River, Share, Spill, GateStep, Stretch, User }
 import ./statement { Mistake, Statement, mistake }
 
 // A licence as its line gives it. Its cover depends on the target and on the other licences.
@@ -21,7 +21,7 @@ type Draft {
   places_by_key: Map<Text, Place> = Map(),
   names: Set<(Text, Text)> = Set(),  // each keyword and name that has had a line
   dam: (Place, Amount?)? = none,
-  gate_step: Step? = none,
+  gate_step: GateStep? = none,
   wetland: (Place, Amount)? = none,
   ends: Set<Place> = Set(),
   stretches: List<Stretch> = [],
@@ -67,7 +67,7 @@ fn Draft.add_line(edit self, text: Str) {
       if @dam is not none { fail mistake("there can be only one dam") }
       @dam =
         (@place(line.name), line.optional("releases at most").map(most => statement.amount(most)))
-      @gate_step = line.optional("opens in steps of").map(step => statement.step(step))
+      @gate_step = line.optional("opens in steps of").map(step => statement.gate_step(step))
     }
     "wetland" => {
       if @wetland is not none { fail mistake("there can be only one wetland") }

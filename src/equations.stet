@@ -5,7 +5,7 @@ import ./ratio { Ratio }
 pub data Term { index: Size, weight: Ratio }
 
 // One equation was solved for one variable, which was then taken out of the equations still left.
-type Step {
+type Elimination {
   equation: Size,
   variable: Size,
   weight: Ratio,
@@ -13,7 +13,7 @@ type Step {
   other_equations: List<Term>,  // where the variable was taken out
 }
 
-pub type System { steps: List<Step> }
+pub type System { eliminations: List<Elimination> }
 
 // A weight of zero is left out.
 pub fn add_weight(edit weights: Map<Size, Ratio>, index: Size, weight: Ratio) {
@@ -39,7 +39,8 @@ pub fn System.new(columns: [List<Term>]) -> System {
   }
 
   var mentions = columns.map(column => column.map(term => term.index))
-  var unsolved = List.filled_by(rows.size, equation => Size(equation)), steps = List<Step>()
+  var unsolved = List.filled_by(rows.size, equation => Size(equation))
+  var eliminations = List<Elimination>()
   while find_shortest(unsolved, rows) is some(shortest) {
     equation = unsolved.remove(shortest)
     var row = replace(edit rows[equation], Map()).map((index, weight) => Term { index, weight })
@@ -58,30 +59,36 @@ pub fn System.new(columns: [List<Term>]) -> System {
       other_equations.push(Term { index: other, weight: had })
     }
 
-    steps.push(Step { equation, variable, weight, other_variables: row, other_equations })
+    eliminations.push(Elimination {
+      equation,
+      variable,
+      weight,
+      other_variables: row,
+      other_equations,
+    })
   }
 
-  System { steps }
+  System { eliminations }
 }
 
 // Returns the variables for which the equations come to these totals.
 pub fn System.solve(self, take totals: List<Ratio>) -> List<Ratio> {
-  var rest = totals, values = List.filled(@steps.size, ratio.zero())
-  for step in @steps {
-    if rest[step.equation].is_zero() { continue }
-    value = rest[step.equation].over(step.weight)
-    for term in step.other_equations {
+  var rest = totals, values = List.filled(@eliminations.size, ratio.zero())
+  for each in @eliminations {
+    if rest[each.equation].is_zero() { continue }
+    value = rest[each.equation].over(each.weight)
+    for term in each.other_equations {
       rest[term.index] = rest[term.index].minus(term.weight.times(value))
     }
 
-    values[step.variable] = value
+    values[each.variable] = value
   }
 
-  for step in reverse @steps {
-    for term in step.other_variables {
+  for each in reverse @eliminations {
+    for term in each.other_variables {
       if values[term.index].is_zero() { continue }
-      part = term.weight.over(step.weight).times(values[term.index])
-      values[step.variable] = values[step.variable].minus(part)
+      part = term.weight.over(each.weight).times(values[term.index])
+      values[each.variable] = values[each.variable].minus(part)
     }
   }
 
@@ -90,11 +97,11 @@ pub fn System.solve(self, take totals: List<Ratio>) -> List<Ratio> {
 
 // Returns the system in which the equations and the variables have changed places.
 pub fn System.transposed(take self) -> System {
-  var steps = take @steps
-  for edit step in steps {
-    swap(edit step.equation, edit step.variable)
-    swap(edit step.other_variables, edit step.other_equations)
+  var eliminations = take @eliminations
+  for edit each in eliminations {
+    swap(edit each.equation, edit each.variable)
+    swap(edit each.other_variables, edit each.other_equations)
   }
 
-  System { steps }
+  System { eliminations }
 }

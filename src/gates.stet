@@ -5,13 +5,13 @@ import ./laws
 import ./outlet
 import ./plan { Plan }
 import ./ratio { Ratio }
-import ./river { River, Step }
+import ./river { River, GateStep }
 
 pub type Advice = set_to(setting: Ratio, arrival: Ratio) | no_setting
 
 // This is nearly always the smallest release, rounded up. But that may be past a peak, and then a
 // later segment has to meet the target.
-fn smallest_setting(segments: [Segment], target: Ratio, step: Step) -> Ratio? {
+fn smallest_setting(segments: [Segment], target: Ratio, step: GateStep) -> Ratio? {
   claim if result is some(found) { found.is_multiple_of(step) }
   claim every segment in segments {
     every other: Ratio {

@@ -175,13 +175,13 @@ pub fn parse_decimal(text: Str) -> Ratio? {
 }
 
 // Returns the value as a whole number of tenths, hundredths or whatever `places` says.
-fn Ratio.in_units(self, places: Size, rounding: Round) -> Integer {
+fn Ratio.shifted(self, places: Size, rounding: Round) -> Integer {
   @numerator.mul(power_of_ten(places)).div_rounded(@denominator, rounding)
     else panic("a denominator is never zero")
 }
 
 pub fn Ratio.rounded(self, places: Size, rounding: Round) -> Ratio {
-  fraction(@in_units(places, rounding), power_of_ten(places))
+  fraction(@shifted(places, rounding), power_of_ten(places))
 }
 
 pub fn Ratio.rounded_down(self, places: Size) -> Ratio {
@@ -217,16 +217,16 @@ pub fn Ratio.rounded_up(self, places: Size) -> Ratio {
   claim result.is_just_above(self)
 
   found = @rounded(places, :ceiling)
-  spec units = @in_units(places, :ceiling).value()
+  spec count = @shifted(places, :ceiling).value()
   spec per_one = power_of_ten(places).value()
-  proof ceiling_is_just_above(self, found, units, per_one)
+  proof ceiling_is_just_above(self, found, count, per_one)
   found
 }
 
-proof fn ceiling_is_just_above(value: Ratio, rounded: Ratio, units: Int, per_one: Int) {
-  require per_one >= 100, rounded.equals(units, per_one)
+proof fn ceiling_is_just_above(value: Ratio, rounded: Ratio, count: Int, per_one: Int) {
+  require per_one >= 100, rounded.equals(count, per_one)
 
-  spec error = units * value.bottom() - value.top() * per_one
+  spec error = count * value.bottom() - value.top() * per_one
 
   require 0 <= error < value.bottom()
 
@@ -275,10 +275,10 @@ proof fn ceiling_is_least(value: Ratio, step: Ratio, low: Ratio, m: Int, high: R
 
 // Writes the nearest number that has this many decimal places, such as 1234.50.
 pub fn Ratio.to_fixed(self, places: Size) -> Text {
-  units = @in_units(places, :half_up)
-  var digits = units.magnitude.decimal().pad_start(places + 1, '0')
+  count = @shifted(places, :half_up)
+  var digits = count.magnitude.decimal().pad_start(places + 1, '0')
   if places > 0 { digits.insert(digits.size - places, ".") }
-  if units.negative { "-{digits}" } else { digits }
+  if count.negative { "-{digits}" } else { digits }
 }
 
 // Writes the exact value, as 7 or 22/7.

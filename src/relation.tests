@@ -125,7 +125,7 @@ test "the takes and the arrival match the model's, all along the curve" (seed: u
   for index, segment in segments {
     expect segment.end == segments.get(index + 1)?.start
     for release in probes(segment) {
-      expect segment.covers(release)
+      expect segment.includes(release)
       var takes = Map<Text, Ratio>(), gets = Map<Text, Ratio>()
       for at, user in described.users {
         edit shares = if user.is_licence { gets } else { takes }

@@ -3,7 +3,7 @@ import graph
 import ./ratio { Ratio }
 
 pub type Amount = Ratio where not it.is_negative()
-pub type Step = Ratio where it.is_positive()
+pub type GateStep = Ratio where it.is_positive()
 pub type Share = Ratio where not it.is_negative() and not ratio.one().is_below(it)
 
 // A position in `River.places`.
@@ -43,7 +43,7 @@ pub data River {
   flow_order: List<Place>,
   dam: Place,
   max_release: Amount?,
-  gate_step: Step?,  // The gates only open by whole numbers of this.
+  gate_step: GateStep?,  // The gates only open by whole numbers of this.
   wetland: Place,
   target: Amount,
   stretches: List<Stretch>,
@@ -78,7 +78,7 @@ fn is_upstream(order: [Place], upper: Place, lower: Place) -> Bool {
 }
 
 // How many places come before this one in the flow order.
-pub fn River.step_of(self, place: Place) -> Size { @flow_order.find(place) else @flow_order.size }
+pub fn River.stage_of(self, place: Place) -> Size { @flow_order.find(place) else @flow_order.size }
 
 pub fn River.has_licences(self) -> Bool { @users.any(user => user.is_licence) }
 

@@ -2,7 +2,7 @@
 // a keyword, a name, and details that each begin with a label.
 import unicode
 import ./ratio
-import ./river { Amount, Share, Step }
+import ./river { Amount, Share, GateStep }
 
 // Something wrong in a description, in words for its author.
 pub data Mistake { message: Text }
@@ -77,8 +77,8 @@ pub fn amount(text: Str) -> Amount {
     else fail mistake("expected an amount such as 1500 or 2.5, not \"{text}\"")
 }
 
-pub fn step(text: Str) -> Step {
-  Step.of(amount(text)) else fail mistake("expected a step above zero, not \"{text}\"")
+pub fn gate_step(text: Str) -> GateStep {
+  GateStep.of(amount(text)) else fail mistake("expected a step above zero, not \"{text}\"")
 }
 
 fn parse_percentage(text: Str) -> Share? {

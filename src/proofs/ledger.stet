@@ -14,10 +14,10 @@ spec fn Ledger.total(self) -> Int {
 }
 
 // The entries of the first `count` users at this place are filled in, as are all those upstream.
-spec fn Ledger.has_uses(self, river: River, step: Int, count: Int) -> Bool {
+spec fn Ledger.has_uses(self, river: River, stage: Int, count: Int) -> Bool {
   @uses.size == river.users.size and every index, user in river.users {
     @uses[index].user == index
-      and if river.step_of(user.at) < step + Int(index < count) {
+      and if river.stage_of(user.at) < stage + Int(index < count) {
         laws.is_true_use(@uses[index], user, @drops_per_unit)
       } else {
         @uses[index].is_blank()
@@ -25,10 +25,10 @@ spec fn Ledger.has_uses(self, river: River, step: Int, count: Int) -> Bool {
   }
 }
 
-spec fn Ledger.has_passages(self, river: River, step: Int, count: Int) -> Bool {
+spec fn Ledger.has_passages(self, river: River, stage: Int, count: Int) -> Bool {
   @passages.size == river.stretches.size and every index, stretch in river.stretches {
     @passages[index].stretch == index
-      and if river.step_of(stretch.from) < step + Int(index < count) {
+      and if river.stage_of(stretch.from) < stage + Int(index < count) {
         laws.is_true_passage(@passages[index], stretch, @drops_per_unit)
           and laws.takes_its_share(@passages[index], stretch, @junctions)
       } else {
@@ -64,7 +64,7 @@ spec fn Ledger.has_only_served(
           laws.taken_at(river, @uses, other) == laws.taken_at(river, before.uses, other)
             and laws.put_back_at(river, @uses, other) == laws.put_back_at(river, before.uses, other)
         }
-        and if river.step_of(other) <= river.step_of(place) {
+        and if river.stage_of(other) <= river.stage_of(place) {
           laws.drained_to(river, @uses, other) == laws.drained_to(river, before.uses, other)
         }
     }
@@ -84,14 +84,14 @@ spec fn Ledger.has_only_sent(self, before: Ledger, river: River, place: Place) -
         and if other != place {
           laws.sent_from(river, @passages, other) == laws.sent_from(river, before.passages, other)
         }
-        and if river.step_of(other) <= river.step_of(place) {
+        and if river.stage_of(other) <= river.stage_of(place) {
           laws.passed_to(river, @passages, other) == laws.passed_to(river, before.passages, other)
         }
     }
 }
 
-// The places before this step keep the laws, and nothing has yet been taken from the others.
-spec fn Ledger.has_places(self, river: River, supplies: [Nat], step: Int) -> Bool {
+// The places before this stage keep the laws, and nothing has yet been taken from the others.
+spec fn Ledger.has_places(self, river: River, supplies: [Nat], stage: Int) -> Bool {
   @pools.size == river.places.size
     and @junctions.size == @pools.size
     and supplies.size == @pools.size
@@ -99,7 +99,7 @@ spec fn Ledger.has_places(self, river: River, supplies: [Nat], step: Int) -> Boo
       pool = @pools[place].value()
       supplied = supplies[place].value()
       sent = laws.sent_from(river, @passages, place)
-      if river.step_of(place) < step {
+      if river.stage_of(place) < stage {
         laws.is_true_junction(junction, river, supplied, @uses, @passages, place)
           and pool + sent == junction.leaving.value()
           and if laws.has_way_out(river, place) { pool == 0 } else { sent == 0 }
@@ -115,9 +115,9 @@ spec fn Ledger.has_places(self, river: River, supplies: [Nat], step: Int) -> Boo
     }
 }
 
-spec fn Ledger.is_done_above(self, river: River, supplies: [Nat], step: Int) -> Bool {
-  @has_uses(river, step, 0)
-    and @has_passages(river, step, 0)
-    and @has_places(river, supplies, step)
+spec fn Ledger.is_done_above(self, river: River, supplies: [Nat], stage: Int) -> Bool {
+  @has_uses(river, stage, 0)
+    and @has_passages(river, stage, 0)
+    and @has_places(river, supplies, stage)
     and @total() == total(supplies)
 }
