@@ -51,31 +51,35 @@ fn Report.figure(self, value: Ratio) -> Text {
   }
 }
 
-fn Report.rounded_down(self, value: Ratio) -> Text {
-  shown = if @precision is :exact { value } else { value.rounded_down(value.decimal_places()) }
-  "{@figure(shown)} {@river.unit}"
+fn Report.figure_rounded_down(self, value: Ratio) -> Text {
+  @figure(if @precision is :exact { value } else { value.rounded_down(value.decimal_places()) })
 }
 
-// Writes a decimal, such as a number from the description, with all of its places.
-fn Report.as_given(self, value: Ratio, min_places: Size = 0) -> Text {
+fn Report.figure_of_drops(self, drops: Nat) -> Text { @figure(@plan.accounts.in_units(drops)) }
+
+// Writes a decimal with all of its places, whatever the report's precision.
+fn figure_in_full(decimal: Ratio, min_places: Size = 0) -> Text {
   var places = min_places
-  while value.rounded(places, :down) != value { places += 1 }
-  digits = value.to_fixed(places)
+  while decimal.rounded(places, :down) != decimal { places += 1 }
+  digits = decimal.to_fixed(places)
 
   // A release that the manager acts on has to be the very number that was checked.
-  if ratio.parse_decimal(digits) != value { panic("a figure in full reads back as itself") }
-  "{digits.with_commas()} {@river.unit}"
+  if ratio.parse_decimal(digits) != decimal { panic("a figure in full reads back as itself") }
+  digits.with_commas()
 }
 
-fn Report.drops(self, drops: Nat) -> Text { @figure(@plan.accounts.in_units(drops)) }
+// A figure is a bare number. A sentence puts the unit after it, and a table has it in its title.
+fn Report.with_unit(self, figure: Str) -> Text { "{figure} {@river.unit}" }
 
 // Every release in the opening lines is written here, so the footnote knows of each rough one.
 fn Report.release(edit self, release: Release) -> Text {
-  if @precision is :exact { return "{release.exact} {@river.unit}" }
-  if release.safe_figure is some(figure) { return @as_given(figure, figure.decimal_places()) }
+  if @precision is :exact { return @with_unit(@figure(release.exact)) }
+  if release.safe_figure is some(figure) {
+    return @with_unit(figure_in_full(figure, figure.decimal_places()))
+  }
 
   @has_rough_release = true
-  "about {@rounded_down(release.exact)} (exactly {release.exact})"
+  "about {@with_unit(@figure_rounded_down(release.exact))} (exactly {release.exact})"
 }
 
 fn Report.limit(self, limit: Limit) -> Text {
@@ -83,7 +87,7 @@ fn Report.limit(self, limit: Limit) -> Text {
   reason = match limit.blockage {
     :carries_nothing => "carries none of the river's water"
     :loses_everything => "loses all that enters it"
-    :full(threshold) => "spills everything above {@as_given(threshold)}"
+    :full(threshold) => "spills everything above {@with_unit(figure_in_full(threshold))}"
   }
 
   course = "from {@river.places[stretch.from]} to {@river.places[stretch.to]}"
@@ -93,13 +97,14 @@ fn Report.limit(self, limit: Limit) -> Text {
 fn Report.outlet_limit(self, remedy: Str) -> Text {
   dam = @river.places[@river.dam]
   most = @river.max_release else panic("only an outlet with a limit is too small")
-  "Limiting stretch: the outlet of {dam} passes at most {@as_given(most)}, and {remedy}.\n"
+  passed = @with_unit(figure_in_full(most))
+  "Limiting stretch: the outlet of {dam} passes at most {passed}, and {remedy}.\n"
 }
 
 fn Report.headline(edit self) -> Text {
   dam = @river.places[@river.dam]
   wetland = @river.places[@river.wetland]
-  target = @as_given(@river.target)
+  target = @with_unit(figure_in_full(@river.target))
   release = @release(@plan.release)
   causes = match @plan.verdict {
     :reached if @plan.release.exact.is_zero() =>
@@ -108,7 +113,8 @@ fn Report.headline(edit self) -> Text {
     :river_too_small(found, capacity) => {
       var lines = found.map(limit => @limit(limit))
       if @plan.goal.is_below(capacity) {
-        lines.push(@outlet_limit("a larger one could deliver {@rounded_down(capacity)}"))
+        more = @with_unit(@figure_rounded_down(capacity))
+        lines.push(@outlet_limit("a larger one could deliver {more}"))
       }
 
       lines.join("")
@@ -119,8 +125,9 @@ fn Report.headline(edit self) -> Text {
     }
   }
 
+  most = @with_unit(@figure_rounded_down(@plan.goal))
   "The target of {target} at {wetland} can't be reached.\n{causes}"
-    + "The most that can arrive is {@rounded_down(@plan.goal)}, from a release of {release}.\n"
+    + "The most that can arrive is {most}, from a release of {release}.\n"
 }
 
 // What's said to arrive at a gate setting. The target is a decimal, so its own places are enough.
@@ -136,18 +143,19 @@ fn promised_arrival(arrival: Ratio, target: Ratio) -> Ratio {
 fn Report.gate_setting(self, advice: Advice) -> Text {
   :set_to(setting, arrival) = advice else return "No gate setting meets the target.\n"
   promised = match @precision {
-    :rounded => @as_given(promised_arrival(arrival, @river.target), arrival.decimal_places())
-    :exact => "{arrival} {@river.unit}"
+    :rounded => figure_in_full(promised_arrival(arrival, @river.target), arrival.decimal_places())
+    :exact => @figure(arrival)
   }
 
-  "Set the gates to {@as_given(setting)} to meet the target: {promised} will arrive.\n"
+  "Set the gates to {@with_unit(figure_in_full(setting))} to meet the target: "
+    + "{@with_unit(promised)} will arrive.\n"
 }
 
 fn Report.outlook(edit self, compared: Comparison) -> Text {
   outcome = match compared.outlook {
     :would_take(needed) => "it would take {@release(needed)}"
     :out_of_reach => "no release would reach it"
-    :would_deliver(most) => "the most that can arrive is {@rounded_down(most)}"
+    :would_deliver(most) => "the most that can arrive is {@with_unit(@figure_rounded_down(most))}"
   }
 
   "Without licences, {outcome}.\n"
@@ -191,11 +199,11 @@ fn Report.water_out(self) -> List<(Text, Nat)> {
 fn Report.totaled(self, entries: [(Text, Nat)], total_label: Str) -> List<List<Text>> {
   var rows = List<List<Text>>(), total = Nat.zero()
   for (label, drops) in entries {
-    rows.push(["  {label}", @drops(drops)])
+    rows.push(["  {label}", @figure_of_drops(drops)])
     total = total.add(drops)
   }
 
-  rows.push([total_label, @drops(total)])
+  rows.push([total_label, @figure_of_drops(total)])
   rows
 }
 
@@ -215,8 +223,8 @@ fn Report.users(self) -> Text {
       "{user.rank}",
       user.name,
       @figure(user.entitlement),
-      @drops(use.taken),
-      @drops(use.returned),
+      @figure_of_drops(use.taken),
+      @figure_of_drops(use.returned),
     ])
   }
 
@@ -230,7 +238,12 @@ fn Report.licences(self) -> Text {
   for use in @plan.accounts.uses {
     licence = @river.users[use.user]
     if not licence.is_licence { continue }
-    rows.push(["{licence.rank}", licence.name, @figure(licence.entitlement), @drops(use.taken)])
+    rows.push([
+      "{licence.rank}",
+      licence.name,
+      @figure(licence.entitlement),
+      @figure_of_drops(use.taken),
+    ])
   }
 
   section("Licences ({@river.unit})", rows, [:right, :left, :right, :right])
