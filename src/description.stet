@@ -144,6 +144,8 @@ fn covers(licences: [Licence], target: Amount) -> Map<Size, Amount> {
   found
 }
 
+const everything: Share = ratio.one()
+
 // Puts the licences among the users, in the order of their lines.
 fn Draft.settle_licences(edit self) {
   (wetland, target) = @wetland else return  // `finish` refuses this.
@@ -154,7 +156,7 @@ fn Draft.settle_licences(edit self) {
       at: wetland,
       rank: licence.rank,
       entitlement: covered[licence.position],
-      returned: ratio.one(),
+      returned: everything,
       returns_to: wetland,
       is_licence: true,
     })
