@@ -8,6 +8,21 @@ fn with_tool(scene: fn()) {
   scenarios.run(main, autostart: false, files: [("marshes.river", marshes)], scene)
 }
 
+// Checks the exit code and the whole report.
+fn expect_report(arguments: Str, river: Str, exit_code: u8, report: Str) {
+  with_tool(() => {
+    expect run_command(arguments, input: river) == CommandResult { exit_code, stdout: "{report}\n" }
+  })
+}
+
+fn refusal(message: Str) -> CommandResult {
+  CommandResult { exit_code: 2, stderr: "wetland: {message}\n" }
+}
+
+fn expect_refusal(river: Str, message: Str) {
+  with_tool(() => { expect run_command("", input: river) == refusal(message) })
+}
+
 test "the example, from a file or from standard input" with scenarios {
   with_tool(() => {
     expect run_command("marshes.river") == CommandResult { stdout: marshes_report }
@@ -29,14 +44,11 @@ test "a target that's out of reach exits with 1, and names the limit" with scena
 
 test "bad input exits with 2" with scenarios {
   with_tool(() => {
-    expect run_command("x")
-      == CommandResult { exit_code: 2, stderr: "wetland: \"x\": no such file or folder\n" }
-    expect run_command("", input: "dam A\ndam B")
-      == CommandResult { exit_code: 2, stderr: "wetland: line 2: there can be only one dam\n" }
+    expect run_command("x") == refusal("\"x\": no such file or folder")
+    expect run_command("", input: "dam A\ndam B") == refusal("line 2: there can be only one dam")
 
     scenarios.write_file("latin1", [0xe9])
-    expect run_command("latin1")
-      == CommandResult { exit_code: 2, stderr: "wetland: the description isn't UTF-8 text\n" }
+    expect run_command("latin1") == refusal("the description isn't UTF-8 text")
   })
 }
 
@@ -45,13 +57,6 @@ test "a reader that goes away ends the tool with 141" with scenarios {
     process = start_command("marshes.river")
     process.close_output()
     expect process.wait_for_exit(1m) == 141
-  })
-}
-
-// Checks the exit code and the whole report.
-fn expect_report(arguments: Str, river: Str, exit_code: u8, report: Str) {
-  with_tool(() => {
-    expect run_command(arguments, input: river) == CommandResult { exit_code, stdout: "{report}\n" }
   })
 }
 
@@ -340,97 +345,107 @@ test "--exact still gives the release as a fraction" with scenarios {
   expect_report("--exact", river, exit_code: 0, report)
 }
 
+const lachlan = """
+  dam Wyangala: releases at most 2600
+  wetland Great Cumbung Swamp: needs 400
+  stretch Cowra reach: from Wyangala, to Cowra, loses 2%
+  stretch Forbes reach: from Cowra, to Forbes, loses 5%
+  stretch Jemalong reach: from Forbes, to Jemalong, loses 3%
+  stretch Island Creek: from Jemalong, to Condobolin, carries 30%, spills 100% above 600, loses 14%
+  stretch Condobolin reach: from Jemalong, to Condobolin, loses 8%
+  stretch Brewster reach: from Condobolin, to Willandra Weir, loses 12%
+  stretch Willandra Creek: from Willandra Weir, to Willandra, carries 8%, loses 40%
+  stretch Hillston reach: from Willandra Weir, to Hillston, spills 35% above 2400, loses 6%
+  stretch Booligal reach: from Hillston, to Booligal, spills 45% above 1200, loses 18%
+  stretch Corrong reach: from Booligal, to Great Cumbung Swamp, spills 100% above 700, loses 22%
+  end Willandra
+  inflow Belubula: at Forbes, brings 60
+  user Cowra town: at Cowra, rank 1, takes up to 12, returns 35%
+  user Forbes town: at Forbes, rank 1, takes up to 10, returns 35%
+  user Hillston town: at Hillston, rank 1, takes up to 3
+  user Willandra stock: at Willandra, rank 1, takes up to 20
+  user Hillston citrus: at Hillston, rank 2, takes up to 120
+  user Jemalong Irrigation: at Jemalong, rank 3, takes up to 600, returns 8% to Condobolin
+  user Condobolin cotton: at Condobolin, rank 3, takes up to 350
+  user Hillston cotton: at Hillston, rank 3, takes up to 500
+  licence Swamp reserve: rank 2
+  """
+
+const lachlan_report = """
+  Release 1,157.76 ML/day from Wyangala to get 400 ML/day to Great Cumbung Swamp.
+  Without licences, it would take 3,067.56 ML/day.
+
+  Where the water goes (ML/day)
+      Released from Wyangala            1,157.76
+      Flowing in from Belubula             60.00
+    Total in                            1,217.76
+      Delivered to Great Cumbung Swamp    400.00
+      Consumed by Cowra town                7.80
+      Consumed by Forbes town               6.50
+      Consumed by Hillston town             3.00
+      Consumed by Hillston citrus         120.00
+      Consumed by Willandra stock          20.00
+      Lost along Cowra reach               23.16
+      Lost along Forbes reach              56.34
+      Lost along Jemalong reach            33.72
+      Lost along Island Creek              45.79
+      Lost along Condobolin reach          61.05
+      Lost along Brewster reach           118.01
+      Lost along Willandra Creek           27.69
+      Lost along Hillston reach            47.77
+      Lost along Booligal reach           112.57
+      Lost along Corrong reach            112.82
+      Lost past the end at Willandra       21.54
+    Total out                           1,217.76
+
+  Users (ML/day)
+    Rank  User                 Entitlement   Takes  Returns
+       1  Cowra town                 12.00   12.00     4.20
+       1  Forbes town                10.00   10.00     3.50
+       1  Hillston town               3.00    3.00     0.00
+       1  Willandra stock            20.00   20.00     0.00
+       2  Hillston citrus           120.00  120.00     0.00
+       3  Jemalong Irrigation       600.00    0.00     0.00
+       3  Condobolin cotton         350.00    0.00     0.00
+       3  Hillston cotton           500.00    0.00     0.00
+
+  Licences (ML/day)
+    Rank  Licence        Covers    Gets
+       2  Swamp reserve  400.00  400.00
+
+  Takes that the licences change (ML/day)
+    User                 Without  With
+    Jemalong Irrigation   600.00  0.00
+    Condobolin cotton      16.71  0.00
+    Hillston cotton       237.33  0.00
+
+  Release and arrival (ML/day). Gain is the share of extra water that arrives.
+                 Release           Arrival    Gain  Some of the extra is
+           0.00 to 12.24              0.00   0.00%  taken by Cowra town, Willandra stock, Hillston citrus
+         12.24 to 148.91              0.00   0.00%  taken by Willandra stock, Hillston citrus
+        148.91 to 531.76    0.00 to 151.80  39.65%  taken by Willandra stock
+      531.76 to 1,157.76  151.80 to 400.00  39.65%
+    1,157.76 to 1,763.23            400.00   0.00%  taken by Jemalong Irrigation
+    1,763.23 to 2,192.91            400.00   0.00%  taken by Condobolin cotton
+    2,192.91 to 2,600.00            400.00   0.00%  taken by Hillston cotton
+
+  Where extra water achieves nothing (ML/day)
+                 Release  Arrival          Extra water is
+          0.00 to 148.91  stays at 0.00    taken by Cowra town, Willandra stock, Hillston citrus
+    1,157.76 to 2,600.00  stays at 400.00  taken by Jemalong Irrigation, Condobolin cotton, Hillston cotton
+
+  Figures are rounded, and the release at the top is rounded up. --exact gives fractions.
+  """
+
 test "a licence on the Lachlan brings the target within the outlet" with scenarios {
-  river = """
-    dam Wyangala: releases at most 2600
-    wetland Great Cumbung Swamp: needs 400
-    stretch Cowra reach: from Wyangala, to Cowra, loses 2%
-    stretch Forbes reach: from Cowra, to Forbes, loses 5%
-    stretch Jemalong reach: from Forbes, to Jemalong, loses 3%
-    stretch Island Creek: from Jemalong, to Condobolin, carries 30%, spills 100% above 600, loses 14%
-    stretch Condobolin reach: from Jemalong, to Condobolin, loses 8%
-    stretch Brewster reach: from Condobolin, to Willandra Weir, loses 12%
-    stretch Willandra Creek: from Willandra Weir, to Willandra, carries 8%, loses 40%
-    stretch Hillston reach: from Willandra Weir, to Hillston, spills 35% above 2400, loses 6%
-    stretch Booligal reach: from Hillston, to Booligal, spills 45% above 1200, loses 18%
-    stretch Corrong reach: from Booligal, to Great Cumbung Swamp, spills 100% above 700, loses 22%
-    end Willandra
-    inflow Belubula: at Forbes, brings 60
-    user Cowra town: at Cowra, rank 1, takes up to 12, returns 35%
-    user Forbes town: at Forbes, rank 1, takes up to 10, returns 35%
-    user Hillston town: at Hillston, rank 1, takes up to 3
-    user Willandra stock: at Willandra, rank 1, takes up to 20
-    user Hillston citrus: at Hillston, rank 2, takes up to 120
-    user Jemalong Irrigation: at Jemalong, rank 3, takes up to 600, returns 8% to Condobolin
-    user Condobolin cotton: at Condobolin, rank 3, takes up to 350
-    user Hillston cotton: at Hillston, rank 3, takes up to 500
-    licence Swamp reserve: rank 2
-    """
-  report = """
-    Release 1,157.76 ML/day from Wyangala to get 400 ML/day to Great Cumbung Swamp.
-    Without licences, it would take 3,067.56 ML/day.
+  expect_report("", lachlan, exit_code: 0, lachlan_report)
+}
 
-    Where the water goes (ML/day)
-        Released from Wyangala            1,157.76
-        Flowing in from Belubula             60.00
-      Total in                            1,217.76
-        Delivered to Great Cumbung Swamp    400.00
-        Consumed by Cowra town                7.80
-        Consumed by Forbes town               6.50
-        Consumed by Hillston town             3.00
-        Consumed by Hillston citrus         120.00
-        Consumed by Willandra stock          20.00
-        Lost along Cowra reach               23.16
-        Lost along Forbes reach              56.34
-        Lost along Jemalong reach            33.72
-        Lost along Island Creek              45.79
-        Lost along Condobolin reach          61.05
-        Lost along Brewster reach           118.01
-        Lost along Willandra Creek           27.69
-        Lost along Hillston reach            47.77
-        Lost along Booligal reach           112.57
-        Lost along Corrong reach            112.82
-        Lost past the end at Willandra       21.54
-      Total out                           1,217.76
-
-    Users (ML/day)
-      Rank  User                 Entitlement   Takes  Returns
-         1  Cowra town                 12.00   12.00     4.20
-         1  Forbes town                10.00   10.00     3.50
-         1  Hillston town               3.00    3.00     0.00
-         1  Willandra stock            20.00   20.00     0.00
-         2  Hillston citrus           120.00  120.00     0.00
-         3  Jemalong Irrigation       600.00    0.00     0.00
-         3  Condobolin cotton         350.00    0.00     0.00
-         3  Hillston cotton           500.00    0.00     0.00
-
-    Licences (ML/day)
-      Rank  Licence        Covers    Gets
-         2  Swamp reserve  400.00  400.00
-
-    Takes that the licences change (ML/day)
-      User                 Without  With
-      Jemalong Irrigation   600.00  0.00
-      Condobolin cotton      16.71  0.00
-      Hillston cotton       237.33  0.00
-
-    Release and arrival (ML/day). Gain is the share of extra water that arrives.
-                   Release           Arrival    Gain  Some of the extra is
-             0.00 to 12.24              0.00   0.00%  taken by Cowra town, Willandra stock, Hillston citrus
-           12.24 to 148.91              0.00   0.00%  taken by Willandra stock, Hillston citrus
-          148.91 to 531.76    0.00 to 151.80  39.65%  taken by Willandra stock
-        531.76 to 1,157.76  151.80 to 400.00  39.65%
-      1,157.76 to 1,763.23            400.00   0.00%  taken by Jemalong Irrigation
-      1,763.23 to 2,192.91            400.00   0.00%  taken by Condobolin cotton
-      2,192.91 to 2,600.00            400.00   0.00%  taken by Hillston cotton
-
-    Where extra water achieves nothing (ML/day)
-                   Release  Arrival          Extra water is
-            0.00 to 148.91  stays at 0.00    taken by Cowra town, Willandra stock, Hillston citrus
-      1,157.76 to 2,600.00  stays at 400.00  taken by Jemalong Irrigation, Condobolin cotton, Hillston cotton
-
-    Figures are rounded, and the release at the top is rounded up. --exact gives fractions.
-    """
+test "users on the Lachlan take all of the extra that a gate setting releases" with scenarios {
+  river = lachlan.replace("releases at most 2600", "releases at most 2600, opens in steps of 50")
+  gates_line = "Set the gates to 1,200 ML/day to meet the target: 400.00 ML/day will arrive."
+  report = lachlan_report.replace("Without licences,", "{gates_line}\nWithout licences,")
+  expect report != lachlan_report
   expect_report("", river, exit_code: 0, report)
 }
 
@@ -747,105 +762,7 @@ test "a licence without a rank is refused" with scenarios {
     stretch Gorge: from Top Dam, to Marsh
     licence Reserve: protects 20
     """
-  with_tool(() => {
-    expect run_command("", input: river)
-      == CommandResult { exit_code: 2, stderr: "wetland: line 4: this licence needs \"rank …\"\n" }
-  })
-}
-
-test "users take all of the extra that a gate setting releases" with scenarios {
-  river = """
-    dam Wyangala: releases at most 2600, opens in steps of 50
-    wetland Great Cumbung Swamp: needs 400
-    stretch Cowra reach: from Wyangala, to Cowra, loses 2%
-    stretch Forbes reach: from Cowra, to Forbes, loses 5%
-    stretch Jemalong reach: from Forbes, to Jemalong, loses 3%
-    stretch Island Creek: from Jemalong, to Condobolin, carries 30%, spills 100% above 600, loses 14%
-    stretch Condobolin reach: from Jemalong, to Condobolin, loses 8%
-    stretch Brewster reach: from Condobolin, to Willandra Weir, loses 12%
-    stretch Willandra Creek: from Willandra Weir, to Willandra, carries 8%, loses 40%
-    stretch Hillston reach: from Willandra Weir, to Hillston, spills 35% above 2400, loses 6%
-    stretch Booligal reach: from Hillston, to Booligal, spills 45% above 1200, loses 18%
-    stretch Corrong reach: from Booligal, to Great Cumbung Swamp, spills 100% above 700, loses 22%
-    end Willandra
-    inflow Belubula: at Forbes, brings 60
-    user Cowra town: at Cowra, rank 1, takes up to 12, returns 35%
-    user Forbes town: at Forbes, rank 1, takes up to 10, returns 35%
-    user Hillston town: at Hillston, rank 1, takes up to 3
-    user Willandra stock: at Willandra, rank 1, takes up to 20
-    user Hillston citrus: at Hillston, rank 2, takes up to 120
-    user Jemalong Irrigation: at Jemalong, rank 3, takes up to 600, returns 8% to Condobolin
-    user Condobolin cotton: at Condobolin, rank 3, takes up to 350
-    user Hillston cotton: at Hillston, rank 3, takes up to 500
-    licence Swamp reserve: rank 2
-    """
-  report = """
-    Release 1,157.76 ML/day from Wyangala to get 400 ML/day to Great Cumbung Swamp.
-    Set the gates to 1,200 ML/day to meet the target: 400.00 ML/day will arrive.
-    Without licences, it would take 3,067.56 ML/day.
-
-    Where the water goes (ML/day)
-        Released from Wyangala            1,157.76
-        Flowing in from Belubula             60.00
-      Total in                            1,217.76
-        Delivered to Great Cumbung Swamp    400.00
-        Consumed by Cowra town                7.80
-        Consumed by Forbes town               6.50
-        Consumed by Hillston town             3.00
-        Consumed by Hillston citrus         120.00
-        Consumed by Willandra stock          20.00
-        Lost along Cowra reach               23.16
-        Lost along Forbes reach              56.34
-        Lost along Jemalong reach            33.72
-        Lost along Island Creek              45.79
-        Lost along Condobolin reach          61.05
-        Lost along Brewster reach           118.01
-        Lost along Willandra Creek           27.69
-        Lost along Hillston reach            47.77
-        Lost along Booligal reach           112.57
-        Lost along Corrong reach            112.82
-        Lost past the end at Willandra       21.54
-      Total out                           1,217.76
-
-    Users (ML/day)
-      Rank  User                 Entitlement   Takes  Returns
-         1  Cowra town                 12.00   12.00     4.20
-         1  Forbes town                10.00   10.00     3.50
-         1  Hillston town               3.00    3.00     0.00
-         1  Willandra stock            20.00   20.00     0.00
-         2  Hillston citrus           120.00  120.00     0.00
-         3  Jemalong Irrigation       600.00    0.00     0.00
-         3  Condobolin cotton         350.00    0.00     0.00
-         3  Hillston cotton           500.00    0.00     0.00
-
-    Licences (ML/day)
-      Rank  Licence        Covers    Gets
-         2  Swamp reserve  400.00  400.00
-
-    Takes that the licences change (ML/day)
-      User                 Without  With
-      Jemalong Irrigation   600.00  0.00
-      Condobolin cotton      16.71  0.00
-      Hillston cotton       237.33  0.00
-
-    Release and arrival (ML/day). Gain is the share of extra water that arrives.
-                   Release           Arrival    Gain  Some of the extra is
-             0.00 to 12.24              0.00   0.00%  taken by Cowra town, Willandra stock, Hillston citrus
-           12.24 to 148.91              0.00   0.00%  taken by Willandra stock, Hillston citrus
-          148.91 to 531.76    0.00 to 151.80  39.65%  taken by Willandra stock
-        531.76 to 1,157.76  151.80 to 400.00  39.65%
-      1,157.76 to 1,763.23            400.00   0.00%  taken by Jemalong Irrigation
-      1,763.23 to 2,192.91            400.00   0.00%  taken by Condobolin cotton
-      2,192.91 to 2,600.00            400.00   0.00%  taken by Hillston cotton
-
-    Where extra water achieves nothing (ML/day)
-                   Release  Arrival          Extra water is
-            0.00 to 148.91  stays at 0.00    taken by Cowra town, Willandra stock, Hillston citrus
-      1,157.76 to 2,600.00  stays at 400.00  taken by Jemalong Irrigation, Condobolin cotton, Hillston cotton
-
-    Figures are rounded, and the release at the top is rounded up. --exact gives fractions.
-    """
-  expect_report("", river, exit_code: 0, report)
+  expect_refusal(river, "line 4: this licence needs \"rank …\"")
 }
 
 test "a release that's a whole number of steps stays as it is" with scenarios {
@@ -1026,12 +943,7 @@ test "a step of zero is refused" with scenarios {
     wetland The Marsh: needs 100
     stretch Gorge: from Top Dam, to The Marsh
     """
-  with_tool(() => {
-    expect run_command("", input: river) == CommandResult {
-      exit_code: 2,
-      stderr: "wetland: line 1: expected a step above zero, not \"0\"\n",
-    }
-  })
+  expect_refusal(river, "line 1: expected a step above zero, not \"0\"")
 }
 
 test "the exit code is still 0 if the target can be reached, but not by a gate setting"
@@ -1181,12 +1093,7 @@ test "a step with no value is refused as missing" with scenarios {
     wetland Marsh: needs 100
     stretch Gorge: from Top Dam, to Marsh
     """
-  with_tool(() => {
-    expect run_command("", input: river) == CommandResult {
-      exit_code: 2,
-      stderr: "wetland: line 1: the value after \"opens in steps of\" is missing\n",
-    }
-  })
+  expect_refusal(river, "line 1: the value after \"opens in steps of\" is missing")
 }
 
 test "so is a loss with no value, among other details" with scenarios {
@@ -1195,12 +1102,7 @@ test "so is a loss with no value, among other details" with scenarios {
     wetland Marsh: needs 100
     stretch Gorge: from Top Dam, to Marsh, loses , spills 50% above 300
     """
-  with_tool(() => {
-    expect run_command("", input: river) == CommandResult {
-      exit_code: 2,
-      stderr: "wetland: line 3: the value after \"loses\" is missing\n",
-    }
-  })
+  expect_refusal(river, "line 3: the value after \"loses\" is missing")
 }
 
 test "a spill above the outlet's limit still counts in what it would take" with scenarios {
@@ -1553,12 +1455,7 @@ test "water that's returned upstream is refused as a circle" with scenarios {
     stretch Tail: from Bend, to Marsh
     user Rice: at Bend, rank 1, takes up to 20, returns 10% to Weir
     """
-  with_tool(() => {
-    expect run_command("", input: river) == CommandResult {
-      exit_code: 2,
-      stderr: "wetland: water flows in a circle through Weir, Bend\n",
-    }
-  })
+  expect_refusal(river, "water flows in a circle through Weir, Bend")
 }
 
 test "branches that carry 99% between them are refused" with scenarios {
@@ -1568,10 +1465,5 @@ test "branches that carry 99% between them are refused" with scenarios {
     stretch Main: from Top Dam, to Marsh, carries 60%
     stretch Creek: from Top Dam, to Marsh, carries 39%
     """
-  with_tool(() => {
-    expect run_command("", input: river) == CommandResult {
-      exit_code: 2,
-      stderr: "wetland: the stretches from Top Dam must carry 100% between them\n",
-    }
-  })
+  expect_refusal(river, "the stretches from Top Dam must carry 100% between them")
 }
