@@ -1,14 +1,14 @@
 import ./description
 import ./model
-import ./samples { Sample }
+import ./samples { Sample, peaked_description }
 
 fn advice_for(text: Str) -> Advice? {
   described = description.read(text)
   advise(described, plan.make(described))
 }
 
-fn answer(dam: Str, rest: Str) -> Text {
-  match advice_for("dam D: {dam}\n{rest}") {
+fn answer(text: Str) -> Text {
+  match advice_for(text) {
     some(:set_to(setting, arrival)) => "{setting} gives {arrival}"
     some(:no_setting) => "no setting"
     none => "nothing to say"
@@ -16,57 +16,49 @@ fn answer(dam: Str, rest: Str) -> Text {
 }
 
 // This takes a release of 112.5.
-const gorge = "wetland W: needs 90\nstretch s: from D, to W, loses 20%"
+fn gorge(dam: Str) -> Text {
+  "dam D: {dam}\nwetland W: needs 90\nstretch s: from D, to W, loses 20%"
+}
 
 test "the exact release is rounded up to a whole number of steps" {
-  expect answer("opens in steps of 50", gorge) == "150 gives 120"
-  expect answer("opens in steps of 12.5", gorge) == "225/2 gives 90"
-  expect answer("opens in steps of 112.499", gorge) == "112499/500 gives 112499/625"
-  expect answer("opens in steps of 5000", gorge) == "5000 gives 4000"
+  expect answer(gorge("opens in steps of 50")) == "150 gives 120"
+  expect answer(gorge("opens in steps of 12.5")) == "225/2 gives 90"
+  expect answer(gorge("opens in steps of 112.499")) == "112499/500 gives 112499/625"
+  expect answer(gorge("opens in steps of 5000")) == "5000 gives 4000"
 }
 
 test "there's no advice without a step, or if no release is needed" {
-  expect answer("releases at most {each(1, 900)}", gorge) == "nothing to say"
-  expect answer("opens in steps of 50", "{gorge}\ninflow i: at W, brings 90") == "nothing to say"
+  expect answer(gorge("releases at most {each(1, 900)}")) == "nothing to say"
+  expect answer(gorge("opens in steps of 50") + "\ninflow i: at W, brings 90") == "nothing to say"
 }
 
 test "a setting is never more than the outlet passes" {
-  expect answer("opens in steps of 50, releases at most 150", gorge) == "150 gives 120"
-  expect answer(
-    "opens in steps of 50, releases at most {each("149.999", "112.5", "100", "0")}",
-    gorge,
-  ) == "no setting"
+  expect answer(gorge("opens in steps of 50, releases at most 150")) == "150 gives 120"
+
+  too_little = each("149.999", "112.5", "100", "0")
+  expect answer(gorge("opens in steps of 50, releases at most {too_little}")) == "no setting"
 }
 
 // The target is met from 32 to 44, with a peak at 40, and then not again until 232.
-const dipping = """
-  wetland W: needs 8
-  stretch b: from D, to Farm, carries 50%
-  stretch a: from D, to Town
-  stretch c: from Farm, to Town, carries 50%
-  stretch d: from Farm, to W
-  end Town
-  user town: at Town, rank 1, takes up to 30
-  user farm: at Farm, rank 2, takes up to 100
-  """
+fn dipping(dam: Str, is_choked: Bool = false) -> Text {
+  peaked_description(needs: "8", dam, is_choked: is_choked)
+}
 
 test "a setting may be past a peak, if enough still arrives" {
-  expect answer("opens in steps of 21", dipping) == "42 gives 9"
-  expect answer("opens in steps of 22", dipping) == "44 gives 8"
+  expect answer(dipping("opens in steps of 21")) == "42 gives 9"
+  expect answer(dipping("opens in steps of 22")) == "44 gives 8"
 }
 
 test "settings that fall in a dip are passed over" {
-  expect answer("opens in steps of 25", dipping) == "250 gives 25/2"
-  expect answer("opens in steps of 29", dipping) == "232 gives 8"
-  expect answer("opens in steps of 25, releases at most 249", dipping) == "no setting"
-
-  choked = dipping.replace("to Farm, carries 50%", "to Farm, carries 50%, spills 100% above 40")
-  expect answer("opens in steps of 25", choked) == "no setting"
+  expect answer(dipping("opens in steps of 25")) == "250 gives 25/2"
+  expect answer(dipping("opens in steps of 29")) == "232 gives 8"
+  expect answer(dipping("opens in steps of 25, releases at most 249")) == "no setting"
+  expect answer(dipping("opens in steps of 25", is_choked: true)) == "no setting"
 }
 
 test "a tiny step doesn't make it slow to cross a dip" {
-  tip = dipping.replace("needs 8", "needs 10")
-  expect answer("opens in steps of 0.000000000003", tip) == "240 gives 10"
+  tip = peaked_description(needs: "10", dam: "opens in steps of 0.000000000003")
+  expect answer(tip) == "240 gives 10"
 }
 
 // The model tries this many settings, one by one. Beyond those, it only checks what's said to

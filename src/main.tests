@@ -1,5 +1,6 @@
 // These tests run the real main on a simulated machine.
 import server/scenarios { CommandResult, run_command, start_command }
+import ./samples { peaked_description }
 
 const marshes: Str = embed "../examples/marshes.river"
 const marshes_report: Str = embed "../examples/marshes.txt"
@@ -118,18 +119,7 @@ test "a release gets a third place to stay within the outlet" with scenarios {
 }
 
 test "a release at the very tip of a peak is only given roughly" with scenarios {
-  river = """
-    dam Top Dam
-    wetland Marsh: needs 10
-    stretch Gorge: from Top Dam, to Fork, loses 10%
-    stretch Town branch: from Fork, to Town, carries 50%
-    stretch Farm branch: from Fork, to Farm
-    stretch Cut: from Farm, to Town, carries 50%
-    stretch Tail: from Farm, to Marsh
-    end Town
-    user Town supply: at Town, rank 1, takes up to 30
-    user Orchard: at Farm, rank 2, takes up to 100
-    """
+  river = peaked_description(needs: "10", gorge_loses: "10%")
   report = """
     Release about 44.44 ML/day (exactly 400/9) from Top Dam to get 10 ML/day to Marsh.
 
@@ -163,18 +153,7 @@ test "a release at the very tip of a peak is only given roughly" with scenarios 
 }
 
 test "the release that a larger outlet would make gets a third place at a peak" with scenarios {
-  river = """
-    dam Top Dam: releases at most 5
-    wetland Marsh: needs 3.333
-    stretch Gorge: from Top Dam, to Fork
-    stretch Town branch: from Fork, to Town, carries 50%
-    stretch Farm branch: from Fork, to Farm
-    stretch Cut: from Farm, to Town, carries 50%
-    stretch Tail: from Farm, to Marsh
-    end Town
-    user Town supply: at Town, rank 1, takes up to 9.999
-    user Orchard: at Farm, rank 2, takes up to 100
-    """
+  river = peaked_description(needs: "3.333", dam: "releases at most 5", town_takes: "9.999")
   report = """
     The target of 3.333 ML/day at Marsh can't be reached.
     Limiting stretch: the outlet of Top Dam passes at most 5 ML/day, and it would take 13.332 ML/day.
@@ -204,18 +183,7 @@ test "the release that a larger outlet would make gets a third place at a peak" 
 }
 
 test "the release for the most that can arrive may be given roughly too" with scenarios {
-  river = """
-    dam Top Dam: releases at most 100
-    wetland Marsh: needs 20
-    stretch Gorge: from Top Dam, to Fork, loses 40%
-    stretch Town branch: from Fork, to Town, carries 50%
-    stretch Farm branch: from Fork, to Farm
-    stretch Cut: from Farm, to Town, carries 50%
-    stretch Tail: from Farm, to Marsh
-    end Town
-    user Town supply: at Town, rank 1, takes up to 30
-    user Orchard: at Farm, rank 2, takes up to 100
-    """
+  river = peaked_description(needs: "20", dam: "releases at most 100", gorge_loses: "40%")
   report = """
     The target of 20 ML/day at Marsh can't be reached.
     Limiting stretch: the outlet of Top Dam passes at most 100 ML/day, and it would take 466.67 ML/day.
@@ -279,18 +247,7 @@ test "what a larger outlet could deliver is rounded down" with scenarios {
 }
 
 test "the outlet is named where the arrival peaks and then falls for good" with scenarios {
-  river = """
-    dam Top Dam: releases at most 20
-    wetland Marsh: needs 20
-    stretch Gorge: from Top Dam, to Fork
-    stretch Town branch: from Fork, to Town, carries 50%
-    stretch Farm branch: from Fork, to Farm, spills 100% above 40
-    stretch Cut: from Farm, to Town, carries 50%
-    stretch Tail: from Farm, to Marsh
-    end Town
-    user Town supply: at Town, rank 1, takes up to 30
-    user Orchard: at Farm, rank 2, takes up to 100
-    """
+  river = peaked_description(needs: "20", dam: "releases at most 20", is_choked: true)
   report = """
     The target of 20 ML/day at Marsh can't be reached.
     Limiting stretch: Farm branch, from Fork to Farm, spills everything above 40 ML/day.
@@ -654,19 +611,8 @@ test "a licence relies on a junior's returned water" with scenarios {
 }
 
 test "the release without licences is only safe as a fraction" with scenarios {
-  river = """
-    dam Top Dam
-    wetland Marsh: needs 10
-    stretch Gorge: from Top Dam, to Fork, loses 10%
-    stretch Town branch: from Fork, to Town, carries 50%
-    stretch Farm branch: from Fork, to Farm
-    stretch Cut: from Farm, to Town, carries 50%
-    stretch Tail: from Farm, to Marsh
-    end Town
-    user Town supply: at Town, rank 1, takes up to 30
-    user Orchard: at Farm, rank 3, takes up to 100
-    licence Reserve: rank 2
-    """
+  river = peaked_description(needs: "10", gorge_loses: "10%", orchard_rank: 3)
+    + "\nlicence Reserve: rank 2"
   report = """
     Release 44.45 ML/day from Top Dam to get 10 ML/day to Marsh.
     Without licences, it would take about 44.44 ML/day (exactly 400/9).
@@ -1042,18 +988,7 @@ test "it keeps its usual places if they show the target" with scenarios {
 }
 
 test "the last line says that a rough release is rounded down" with scenarios {
-  river = """
-    dam Top Dam: opens in steps of 50
-    wetland Marsh: needs 10
-    stretch Gorge: from Top Dam, to Fork, loses 25%
-    stretch Town branch: from Fork, to Town, carries 50%
-    stretch Farm branch: from Fork, to Farm
-    stretch Cut: from Farm, to Town, carries 50%
-    stretch Tail: from Farm, to Marsh
-    end Town
-    user Town supply: at Town, rank 1, takes up to 30
-    user Orchard: at Farm, rank 2, takes up to 100
-    """
+  river = peaked_description(needs: "10", dam: "opens in steps of 50", gorge_loses: "25%")
   report = """
     Release about 53.33 ML/day (exactly 160/3) from Top Dam to get 10 ML/day to Marsh.
     Set the gates to 350 ML/day to meet the target: 15.62 ML/day will arrive.

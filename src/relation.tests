@@ -2,15 +2,17 @@ import ./accounts
 import ./description
 import ./model
 import ./ratio { Ratio }
-import ./samples
+import ./samples { peaked_description }
 
 // Returns each segment's start, and the takes and the arrival there.
-fn bends(lines: Str) -> List<Text> {
-  trace_curve(description.read("dam D\nwetland W: needs 1\n{lines}"), :whole).map(segment => {
+fn bends_of(text: Str) -> List<Text> {
+  trace_curve(description.read(text), :whole).map(segment => {
     takes = segment.takes.map(each => each.at(segment.start))
     "{segment.start}: {takes} {segment.arrival.at(segment.start)}"
   })
 }
+
+fn bends(lines: Str) -> List<Text> { bends_of("dam D\nwetland W: needs 1\n{lines}") }
 
 test "a threshold bends the curve" {
   described = description.read(
@@ -78,16 +80,7 @@ test "a junior goes out of turn if their drain is the best way to supply someone
 }
 
 test "more release can mean less arrival" {
-  // The town needs both branches at first. As its own branch grows, the farm may drain the other.
-  expect bends("""
-    stretch a: from D, to Town, carries 50%
-    stretch b: from D, to Farm
-    stretch c: from Farm, to Town, carries 50%
-    stretch d: from Farm, to W
-    end Town
-    user town: at Town, rank 1, takes up to 30
-    user farm: at Farm, rank 2, takes up to 100
-    """)
+  expect bends_of(peaked_description(needs: "1"))
     == ["0: [0, 0] 0", "40: [30, 0] 10", "60: [30, 30] 0", "200: [30, 100] 0"]
 }
 

@@ -1,6 +1,6 @@
 import ./description
 import ./model
-import ./samples
+import ./samples { peaked_description }
 
 fn written(text: Str, precision: Precision) -> Text {
   described = description.read(text)
@@ -56,25 +56,15 @@ test "a small release that's rounded up to a power of ten has that number's plac
     == "Release 0.10 ML/day from D to get 0.0999 ML/day to W."
 }
 
-// The arrival peaks at just the target, where the release is 13.332.
-const peaked = """
-  wetland W: needs 3.333
-  stretch a: from D, to Town, carries 50%
-  stretch b: from D, to Farm
-  stretch c: from Farm, to Town, carries 50%
-  stretch d: from Farm, to W
-  end Town
-  user town: at Town, rank 1, takes up to 9.999
-  user farm: at Farm, rank 2, takes up to 100
-  """
-
 test "a release isn't rounded past a peak" {
-  expect headline("dam D\n{peaked}") == "Release 13.332 ML/day from D to get 3.333 ML/day to W."
+  expect headline(peaked_description(needs: "3.333", town_takes: "9.999"))
+    == "Release 13.332 ML/day from Top Dam to get 3.333 ML/day to Marsh."
 }
 
 test "nor is the release that a larger outlet would have to make" {
-  expect headline("dam D: releases at most 5\n{peaked}").lines()[1]
-    == "Limiting stretch: the outlet of D passes at most 5 ML/day, and it would take 13.332 ML/day."
+  text = peaked_description(needs: "3.333", dam: "releases at most 5", town_takes: "9.999")
+  expect headline(text).lines()[1]
+    == "Limiting stretch: the outlet of Top Dam passes at most 5 ML/day, and it would take 13.332 ML/day."
 }
 
 test "a near miss doesn't look like a hit" {
@@ -120,32 +110,21 @@ fn sections(text: Str) -> List<Text> {
 }
 
 test "the curve and its useless ranges, where the arrival dips" {
-  expect sections("""
-    dam D
-    wetland W: needs 20
-    stretch a: from D, to Town, carries 50%
-    stretch b: from D, to Farm
-    stretch c: from Farm, to Town, carries 50%
-    stretch d: from Farm, to W
-    end Town
-    user town: at Town, rank 1, takes up to 30
-    user farm: at Farm, rank 2, takes up to 100
-    """)[3..]
-    == [
-      """
-        Release and arrival (ML/day). Gain is the share of extra water that arrives.
-             Release   Arrival  Gain  Some of the extra is
-             0 to 40   0 to 10   25%  taken by town
-            40 to 60   10 to 0  -50%  taken by farm
-           60 to 200         0    0%  taken by farm
-          200 and up  0 and up   25%
-        """,
-      """
-        Where extra water achieves nothing (ML/day)
-            Release  Arrival         Extra water is
-          40 to 240  falls below 10  taken by farm
-        """,
-    ]
+  expect sections(peaked_description(needs: "20"))[3..] == [
+    """
+      Release and arrival (ML/day). Gain is the share of extra water that arrives.
+           Release   Arrival  Gain  Some of the extra is
+           0 to 40   0 to 10   25%  taken by Town supply
+          40 to 60   10 to 0  -50%  taken by Orchard
+         60 to 200         0    0%  taken by Orchard
+        200 and up  0 and up   25%
+      """,
+    """
+      Where extra water achieves nothing (ML/day)
+          Release  Arrival         Extra water is
+        40 to 240  falls below 10  taken by Orchard
+      """,
+  ]
 }
 
 test "all of the curve may be useful, or none of it" {
@@ -468,11 +447,10 @@ test "without licences, the release may be nothing, or be rounded past the outle
 }
 
 test "without licences, the most that can arrive is rounded down, and may be at a peak" {
-  short = peaked.replace("needs 3.333", "needs 50") + "\nlicence l: rank 1"
-  expect headline("dam D: releases at most 30\n{short}").lines().last()
-    == "Without licences, the most that can arrive is 3.33 ML/day."
-  expect headline("dam D: releases at most 3.999\n{short}").lines().last()
-    == "Without licences, the most that can arrive is 0.99 ML/day."
+  (limit, most) = each(("30", "3.33"), ("3.999", "0.99"))
+  short = peaked_description(needs: "50", dam: "releases at most {limit}", town_takes: "9.999")
+  expect headline("{short}\nlicence l: rank 1").lines().last()
+    == "Without licences, the most that can arrive is {most} ML/day."
 }
 
 // Takes the smallest releases from the plans for the sample as it is, and has the model do the

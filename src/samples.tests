@@ -1,4 +1,4 @@
-// Small random rivers for the tests. Their figures come from short lists, so that ties are common.
+// Small rivers for the tests. Random figures come from short lists, so that ties are common.
 import random
 import ./description
 import ./ratio { Ratio }
@@ -225,11 +225,36 @@ fn consumer(name: Str, at: Place, rank: Int, entitlement: Ratio) -> User {
   User { name, at, rank, entitlement, returned: ratio.zero(), returns_to: at }
 }
 
-// `draw` seldom makes an arrival that peaks, so this always does, and the target is the peak's tip.
+// A river whose arrival peaks. The town needs both branches of the fork at first, so the wetland
+// gets a share of the farm's branch. As the town's own branch grows, the orchard drains the other.
+// If that one is choked, the arrival never recovers.
 //
-// A town needs both branches of a fork at first, so the wetland gets a share of the farm's branch.
-// As the town's own branch grows, the farm drains the other. If that one is choked, the arrival
-// never recovers.
+// With the usual figures, 10 arrives from a release of 40, and nothing from 60 to 200.
+pub fn peaked_description(
+  needs: Str,
+  dam: Str = "",
+  gorge_loses: Str = "0%",
+  town_takes: Str = "30",
+  orchard_rank: Int = 2,
+  is_choked: Bool = false,
+) -> Text {
+  choke = if is_choked { ", spills 100% above 40" } else { "" }
+  """
+    dam Top Dam: {dam}
+    wetland Marsh: needs {needs}
+    stretch Gorge: from Top Dam, to Fork, loses {gorge_loses}
+    stretch Town branch: from Fork, to Town, carries 50%
+    stretch Farm branch: from Fork, to Farm{choke}
+    stretch Cut: from Farm, to Town, carries 50%
+    stretch Tail: from Farm, to Marsh
+    end Town
+    user Town supply: at Town, rank 1, takes up to {town_takes}
+    user Orchard: at Farm, rank {orchard_rank}, takes up to 100
+    """
+}
+
+// `draw` seldom makes an arrival that peaks, so this draws figures for the river above. The target
+// is the peak's tip.
 pub fn draw_peaked(seed: u32, is_choked: Bool) -> Sample {
   var rng = random.new(seed)
   (dam, fork, farm, town, wetland) = (0, 1, 2, 3, 4)
