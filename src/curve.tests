@@ -74,7 +74,7 @@ test "a release is called useless just if a smaller one would do" (
   expect_right_ranges(segments, List.filled_by(120, release => ratio.whole(release)))
 }
 
-test "the same holds on random rivers" (seed: u32) {
+test "on random rivers, a release is called useless just if a smaller one would do" (seed: u32) {
   segments = relation.trace_curve(samples.random_river(seed), :whole)
   grid = List.filled_by(60, release => ratio.whole(release))
   expect_right_ranges(segments, grid + segments.map(segment => segment.start))

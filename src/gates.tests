@@ -97,7 +97,7 @@ test "the setting is the first that the model finds, and the arrival is the mode
   expect_models_advice(sample, step_for(sample, eighths), tries: 10)
 }
 
-test "that holds near a peak, whether or not the arrival recovers" (
+test "the setting is the model's near a peak, whether or not the arrival recovers" (
   seed: u32,
   is_choked: Bool,
   eighths: Eighths,
@@ -108,7 +108,7 @@ test "that holds near a peak, whether or not the arrival recovers" (
   expect_models_advice(sample, step_for(sample, eighths), tries: 40)
 }
 
-test "that holds with an outlet that only just passes the setting, or only just doesn't" (
+test "a setting is given if the outlet only just passes it, and not if it only just doesn't" (
   seed: u32,
   eighths: Eighths,
 ) {

@@ -182,7 +182,7 @@ test "the release that a larger outlet would make gets a third place at a peak" 
   expect_report("", river, exit_code: 1, report)
 }
 
-test "the release for the most that can arrive may be given roughly too" with scenarios {
+test "the release for the most that can arrive may be given roughly" with scenarios {
   river = peaked_description(needs: "20", dam: "releases at most 100", gorge_loses: "40%")
   report = """
     The target of 20 ML/day at Marsh can't be reached.
@@ -277,7 +277,7 @@ test "the outlet is named where the arrival peaks and then falls for good" with 
   expect_report("", river, exit_code: 1, report)
 }
 
-test "--exact still gives the release as a fraction" with scenarios {
+test "--exact gives a release near the outlet's limit as a fraction" with scenarios {
   river = """
     dam Top Dam: releases at most 1111.115
     wetland Marsh: needs 1000
@@ -931,7 +931,7 @@ test "what arrives at the gate setting gets a third place to show the target" wi
   expect_report("", river, exit_code: 0, report)
 }
 
-test "it gets only as many more places as that takes" with scenarios {
+test "what arrives at the gate setting gets just enough places to show the target" with scenarios {
   river = """
     dam Top Dam: opens in steps of 0.001
     wetland Marsh: needs 1.00712
@@ -959,7 +959,8 @@ test "it gets only as many more places as that takes" with scenarios {
   expect_report("", river, exit_code: 0, report)
 }
 
-test "it keeps its usual places if they show the target" with scenarios {
+test "what arrives at the gate setting keeps its usual places if they show the target"
+    with scenarios {
   river = """
     dam Roundabout Dam: opens in steps of 0.5
     wetland Marsh: needs 1.007
@@ -1031,7 +1032,7 @@ test "a step with no value is refused as missing" with scenarios {
   expect_refusal(river, "line 1: the value after \"opens in steps of\" is missing")
 }
 
-test "so is a loss with no value, among other details" with scenarios {
+test "a loss with no value is refused as missing, among other details" with scenarios {
   river = """
     dam Top Dam
     wetland Marsh: needs 100

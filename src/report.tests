@@ -43,7 +43,7 @@ test "a small release's ten more places are counted from its usual ones" {
     == "Release about 0.0055 GL (exactly 1/180) from D to get 0.005 GL to W."
 }
 
-test "that limit holds for a release that's a longer decimal too" {
+test "a release that's a long decimal gets no more than ten more places" {
   rest = "\nwetland W: needs 2\nstretch s: from D, to W"
   expect headline("dam D: releases at most 1.000000000001" + rest)
     .ends_with("from a release of 1.000000000001 ML/day.")
@@ -61,7 +61,7 @@ test "a release isn't rounded past a peak" {
     == "Release 13.332 ML/day from Top Dam to get 3.333 ML/day to Marsh."
 }
 
-test "nor is the release that a larger outlet would have to make" {
+test "the release that a larger outlet would have to make isn't rounded past a peak" {
   text = peaked_description(needs: "3.333", dam: "releases at most 5", town_takes: "9.999")
   expect headline(text).lines()[1]
     == "Limiting stretch: the outlet of Top Dam passes at most 5 ML/day, and it would take 13.332 ML/day."
@@ -203,7 +203,9 @@ test "the release as it's printed is enough, and the dam can make it" (seed: u32
   expect_safe_headline(each(samples.draw(seed), samples.draw_licensed(seed)))
 }
 
-test "that holds with an outlet that's only just large enough, or only just too small" (seed: u32) {
+test "the printed release is safe with an outlet that's barely large enough, or too small" (
+  seed: u32,
+) {
   set_time_limit(120s)
   sample = samples.draw(seed)
   release = plan.make(sample.with_outlet(none).river()).release.exact
@@ -308,7 +310,7 @@ test "a larger outlet is said to deliver the most that can arrive, and never mor
   expect_true_promise(sample, most: model.outcome(sample, best.release.exact).arrival)
 }
 
-test "that holds where the arrival peaks and then falls for good" (seed: u32) {
+test "a larger outlet is said to deliver the peak, if the arrival then falls for good" (seed: u32) {
   set_time_limit(120s)
   sample = samples.draw_peaked(seed, is_choked: true)
   expect model.outcome(sample, ratio.whole(1_000_000_000)).arrival.is_zero()
@@ -549,14 +551,14 @@ test "what arrives at a gate setting is rounded down, but not below a target tha
     == "Set the gates to 1.008 ML/day to meet the target: 1.008 ML/day will arrive."
 }
 
-test "it gets any number of places, and a small one starts from its usual places" {
+test "what arrives at a gate setting gets any number of places, and at least its usual ones" {
   amount = each("1.000000000000000000000000000007", "0.00123", "0.0010", "1,234.567")
   given = amount.replace(",", "")
   lines = "dam D: opens in steps of {given}\nwetland W: needs {given}\nstretch s: from D, to W"
   expect headline(lines).ends_with(": {amount} ML/day will arrive.")
 }
 
-test "no gate setting may meet a target that a release does" {
+test "a release may meet a target that no gate setting does" {
   expect headline("""
     dam D: releases at most 120, opens in steps of 50
     wetland W: needs 100
