@@ -31,73 +31,6 @@ test "the example, from a file or from standard input" with scenarios {
   })
 }
 
-test "a target that's out of reach exits with 1, and names the limit" with scenarios {
-  with_tool(() => {
-    result = run_command("", input: marshes.replace("needs 1500", "needs 2500"))
-    expect result.exit_code == 1 and result.stderr == ""
-    expect result.stdout.lines()[..3] == [
-      "The target of 2,500 ML/day at Macquarie Marshes can't be reached.",
-      "Limiting stretch: Marebone choke, from Marebone to Macquarie Marshes, spills everything above 2,000 ML/day.",
-      "The most that can arrive is 2,000.00 ML/day, from a release of 5,764.56 ML/day.",
-    ]
-  })
-}
-
-test "bad input exits with 2" with scenarios {
-  with_tool(() => {
-    expect run_command("x") == refusal("\"x\": no such file or folder")
-    expect run_command("", input: "dam A\ndam B") == refusal("line 2: there can be only one dam")
-
-    scenarios.write_file("latin1", [0xe9])
-    expect run_command("latin1") == refusal("the description isn't UTF-8 text")
-  })
-}
-
-test "a reader that goes away ends the tool with 141" with scenarios {
-  with_tool(() => {
-    process = start_command("marshes.river")
-    process.close_output()
-    expect process.wait_for_exit(1m) == 141
-  })
-}
-
-test "a licence without a rank is refused" with scenarios {
-  river = """
-    dam Top Dam
-    wetland Marsh: needs 50
-    stretch Gorge: from Top Dam, to Marsh
-    licence Reserve: protects 20
-    """
-  expect_refusal(river, "line 4: this licence needs \"rank …\"")
-}
-
-test "a step of zero is refused" with scenarios {
-  river = """
-    dam Top Dam: opens in steps of 0
-    wetland The Marsh: needs 100
-    stretch Gorge: from Top Dam, to The Marsh
-    """
-  expect_refusal(river, "line 1: expected a step above zero, not \"0\"")
-}
-
-test "a step with no value is refused as missing" with scenarios {
-  river = """
-    dam Top Dam: opens in steps of
-    wetland Marsh: needs 100
-    stretch Gorge: from Top Dam, to Marsh
-    """
-  expect_refusal(river, "line 1: the value after \"opens in steps of\" is missing")
-}
-
-test "a loss with no value is refused as missing, among other details" with scenarios {
-  river = """
-    dam Top Dam
-    wetland Marsh: needs 100
-    stretch Gorge: from Top Dam, to Marsh, loses , spills 50% above 300
-    """
-  expect_refusal(river, "line 3: the value after \"loses\" is missing")
-}
-
 test "a file may have CR LF, comments, lines in any order and names in any case" with scenarios {
   river = """
     # From the bottom up
@@ -137,6 +70,73 @@ test "a file may have CR LF, comments, lines in any order and names in any case"
     scenarios.write_file("marsh.river", "{river}\n".replace("\n", "\r\n"))
     expect run_command("marsh.river") == CommandResult { stdout: "{report}\n" }
   })
+}
+
+test "a target that's out of reach exits with 1, and names the limit" with scenarios {
+  with_tool(() => {
+    result = run_command("", input: marshes.replace("needs 1500", "needs 2500"))
+    expect result.exit_code == 1 and result.stderr == ""
+    expect result.stdout.lines()[..3] == [
+      "The target of 2,500 ML/day at Macquarie Marshes can't be reached.",
+      "Limiting stretch: Marebone choke, from Marebone to Macquarie Marshes, spills everything above 2,000 ML/day.",
+      "The most that can arrive is 2,000.00 ML/day, from a release of 5,764.56 ML/day.",
+    ]
+  })
+}
+
+test "a reader that goes away ends the tool with 141" with scenarios {
+  with_tool(() => {
+    process = start_command("marshes.river")
+    process.close_output()
+    expect process.wait_for_exit(1m) == 141
+  })
+}
+
+test "bad input exits with 2" with scenarios {
+  with_tool(() => {
+    expect run_command("x") == refusal("\"x\": no such file or folder")
+    expect run_command("", input: "dam A\ndam B") == refusal("line 2: there can be only one dam")
+
+    scenarios.write_file("latin1", [0xe9])
+    expect run_command("latin1") == refusal("the description isn't UTF-8 text")
+  })
+}
+
+test "a licence without a rank is refused" with scenarios {
+  river = """
+    dam Top Dam
+    wetland Marsh: needs 50
+    stretch Gorge: from Top Dam, to Marsh
+    licence Reserve: protects 20
+    """
+  expect_refusal(river, "line 4: this licence needs \"rank …\"")
+}
+
+test "a step of zero is refused" with scenarios {
+  river = """
+    dam Top Dam: opens in steps of 0
+    wetland The Marsh: needs 100
+    stretch Gorge: from Top Dam, to The Marsh
+    """
+  expect_refusal(river, "line 1: expected a step above zero, not \"0\"")
+}
+
+test "a step with no value is refused as missing" with scenarios {
+  river = """
+    dam Top Dam: opens in steps of
+    wetland Marsh: needs 100
+    stretch Gorge: from Top Dam, to Marsh
+    """
+  expect_refusal(river, "line 1: the value after \"opens in steps of\" is missing")
+}
+
+test "a loss with no value is refused as missing, among other details" with scenarios {
+  river = """
+    dam Top Dam
+    wetland Marsh: needs 100
+    stretch Gorge: from Top Dam, to Marsh, loses , spills 50% above 300
+    """
+  expect_refusal(river, "line 3: the value after \"loses\" is missing")
 }
 
 test "water that's returned upstream is refused as a circle" with scenarios {
