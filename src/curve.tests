@@ -75,7 +75,7 @@ test "a release is called useless just if a smaller one would do" (
 }
 
 test "on random rivers, a release is called useless just if a smaller one would do" (seed: u32) {
-  segments = relation.trace_curve(samples.random_river(seed), :whole)
+  segments = relation.trace_curve(samples.draw(seed).river(), :whole)
   grid = List.filled_by(60, release => ratio.whole(release))
   expect_right_ranges(segments, grid + segments.map(segment => segment.start))
 }

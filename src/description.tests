@@ -124,7 +124,7 @@ const line_ends: List<Text> = [
 ]
 
 test "however a line ends, the next one is read or else the description is refused" (seed: u32) {
-  lines = samples.random_description(seed).lines().flat_map(line => ["# a note", "{line}"])
+  lines = samples.draw(seed).text.lines().flat_map(line => ["# a note", "{line}"])
   expected = read(lines.join("\n"))
   for at in 1..lines.size {
     for end in line_ends {

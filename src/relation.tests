@@ -145,7 +145,7 @@ test "the river can really supply those takes, and then delivers that arrival" (
 }
 
 test "nobody loses water because a junior joins the river" (seed: u32) {
-  sample = samples.random_river(seed)
+  sample = samples.draw(seed).river()
   if sample.users.is_empty() { return }
   seniors = sample.users[..sample.users.size - 1]
   before = trace_curve(River { ..sample, users: seniors }, :whole)

@@ -417,7 +417,7 @@ test "licences that every user outranks leave the curve as it was" (seed: u32) {
 }
 
 test "splitting a licence in two leaves the curve as it was" (seed: u32) {
-  text = samples.random_description(seed)
+  text = samples.draw(seed).text
   whole = sections("{text}\nlicence a: rank 2, protects 6")
   split = sections("{text}\nlicence a: rank 2, protects 1\nlicence b: rank 2, protects 5")
   expect split.last_items(2) == whole.last_items(2)

@@ -282,9 +282,6 @@ pub fn draw_peaked(seed: u32, is_choked: Bool) -> Sample {
   sample
 }
 
-pub fn random_description(seed: u32) -> Text { draw(seed).text }
-pub fn random_river(seed: u32) -> River { draw(seed).river() }
-
 fn is_common(has_feature: fn(Sample) -> Bool) -> Bool {
   List.filled_by(200, seed => draw(u32(seed))).count(sample => has_feature(sample)) >= 10
 }
