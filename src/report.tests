@@ -1,74 +1,68 @@
-import ./description
 import ./model
-import ./samples { peaked_description }
-
-fn written(text: Str, precision: Precision) -> Text {
-  described = description.read(text)
-  answer = plan.make(described)
-  advice = gates.advise(described, answer)
-  write(described, answer, advice, comparison.make(described, answer), precision)
+import ./report_tests/readers {
+  answer_lines, number, number_after, opening, printed_fraction, printed_release, release_after,
+  rows_of, sections, written,
 }
-
-fn headline(text: Str) -> Text { written(text, :rounded).cut_text("\n\n").0 }
+import ./samples { peaked_description }
 
 test "the release is rounded up, and never to nothing" {
   rest = "\nstretch s: from D, to W, loses 10%"
-  expect headline("dam D\nwetland W: needs 1" + rest)
+  expect opening("dam D\nwetland W: needs 1" + rest)
     == "Release 1.12 ML/day from D to get 1 ML/day to W."
-  expect headline("unit GL\ndam D\nwetland W: needs 0.001" + rest)
+  expect opening("unit GL\ndam D\nwetland W: needs 0.001" + rest)
     == "Release 0.0012 GL from D to get 0.001 GL to W."
-  expect headline("dam D\nwetland W: needs 0" + rest)
+  expect opening("dam D\nwetland W: needs 0" + rest)
     == "No release is needed: W gets its 0 ML/day without one."
 }
 
 test "a release isn't rounded past the outlet's limit" {
-  expect headline(
+  expect opening(
     "dam D: releases at most 1.112\nwetland W: needs 1\nstretch s: from D, to W, loses 10%"
   ) == "Release 1.112 ML/day from D to get 1 ML/day to W."
 }
 
 test "a release gets up to ten more places, and then it's only given roughly" {
   rest = "\nwetland W: needs 1000\nstretch s: from D, to W, loses 10%"
-  expect headline("dam D: releases at most 1111.111111111112" + rest)
+  expect opening("dam D: releases at most 1111.111111111112" + rest)
     == "Release 1,111.111111111112 ML/day from D to get 1,000 ML/day to W."
-  expect headline("dam D: releases at most 1111.1111111111112" + rest)
+  expect opening("dam D: releases at most 1111.1111111111112" + rest)
     == "Release about 1,111.11 ML/day (exactly 10000/9) from D to get 1,000 ML/day to W."
 }
 
 test "a small release's ten more places are counted from its usual ones" {
   rest = "\nunit GL\nwetland W: needs 0.005\nstretch s: from D, to W, loses 10%"
-  expect headline("dam D: releases at most 0.00555555555556" + rest)
+  expect opening("dam D: releases at most 0.00555555555556" + rest)
     == "Release 0.00555555555556 GL from D to get 0.005 GL to W."
-  expect headline("dam D: releases at most 0.005555555555556" + rest)
+  expect opening("dam D: releases at most 0.005555555555556" + rest)
     == "Release about 0.0055 GL (exactly 1/180) from D to get 0.005 GL to W."
 }
 
 test "a release that's a long decimal gets no more than ten more places" {
   rest = "\nwetland W: needs 2\nstretch s: from D, to W"
-  expect headline("dam D: releases at most 1.000000000001" + rest)
+  expect opening("dam D: releases at most 1.000000000001" + rest)
     .ends_with("from a release of 1.000000000001 ML/day.")
-  expect headline("dam D: releases at most 1.0000000000001" + rest)
+  expect opening("dam D: releases at most 1.0000000000001" + rest)
     .ends_with("from a release of about 1.00 ML/day (exactly 10000000000001/10000000000000).")
 }
 
 test "a small release that's rounded up to a power of ten has that number's places" {
-  expect headline("dam D\nwetland W: needs 0.0999\nstretch s: from D, to W")
+  expect opening("dam D\nwetland W: needs 0.0999\nstretch s: from D, to W")
     == "Release 0.10 ML/day from D to get 0.0999 ML/day to W."
 }
 
 test "a release isn't rounded past a peak" {
-  expect headline(peaked_description(needs: "3.333", town_takes: "9.999"))
+  expect opening(peaked_description(needs: "3.333", town_takes: "9.999"))
     == "Release 13.332 ML/day from Top Dam to get 3.333 ML/day to Marsh."
 }
 
 test "the release that a larger outlet would have to make isn't rounded past a peak" {
   text = peaked_description(needs: "3.333", dam: "releases at most 5", town_takes: "9.999")
-  expect headline(text).lines()[1]
+  expect opening(text).lines()[1]
     == "Limiting stretch: the outlet of Top Dam passes at most 5 ML/day, and it would take 13.332 ML/day."
 }
 
 test "a near miss doesn't look like a hit" {
-  expect headline("dam D: releases at most 99.999\nwetland W: needs 100\nstretch s: from D, to W")
+  expect opening("dam D: releases at most 99.999\nwetland W: needs 100\nstretch s: from D, to W")
     == """
       The target of 100 ML/day at W can't be reached.
       Limiting stretch: the outlet of D passes at most 99.999 ML/day, and it would take 100.00 ML/day.
@@ -77,7 +71,7 @@ test "a near miss doesn't look like a hit" {
 }
 
 test "a stretch that passes nothing is named" {
-  expect headline("""
+  expect opening("""
     dam D
     wetland W: needs 1
     stretch sand: from D, to W, loses 100%
@@ -92,7 +86,7 @@ test "a stretch that passes nothing is named" {
 }
 
 test "an outlet that holds the water back is named, even if the river is too small as well" {
-  expect headline("""
+  expect opening("""
     dam D: releases at most 10
     wetland W: needs 500
     stretch choke: from D, to W, spills 100% above 200
@@ -103,10 +97,6 @@ test "an outlet that holds the water back is named, even if the river is too sma
       Limiting stretch: the outlet of D passes at most 10 ML/day, and a larger one could deliver 200.00 ML/day.
       The most that can arrive is 10.00 ML/day, from a release of 10.00 ML/day.
       """
-}
-
-fn sections(text: Str) -> List<Text> {
-  written(text, :exact).split_text("\n\n").map(part => part.trim_end())
 }
 
 test "the curve and its useless ranges, where the arrival dips" {
@@ -158,29 +148,9 @@ test "a choked tributary or drain isn't named, but the accounts show what it spi
     == ["Spilled from creek 48", "Spilled from drain 27"]
 }
 
-fn number(figure: Str) -> Ratio {
-  digits = figure.replace(",", "")
-  (top, bottom) = digits.cut('/')
-  whole = ratio.parse_decimal(top) else panic("a figure is a number")
-  whole.over(ratio.parse_decimal(bottom else "1") else panic("a fraction has a denominator"))
-}
-
-fn printed_fraction(row: Str) -> Ratio { number(row.cut_last(' ').1 else "") }
-
-fn number_after(text: Str, words: Str) -> Ratio? { number((try text.cut_text(words).1).cut(' ').0) }
-
-// Reads the release after these words. If it's only given roughly, that's the fraction.
-fn release_after(text: Str, words: Str) -> Ratio? {
-  rest = try text.cut_text(words).1
-  if rest.starts_with("about ") { return number((try rest.cut_text("(exactly ").1).cut(')').0) }
-
-  expect not rest.cut(' ').0.contains("/")
-  number_after(text, words)
-}
-
 // Reads the figures as the manager would, and tries them on the model.
-fn expect_safe_headline(sample: samples.Sample) {
-  text = headline(sample.text).cut_text("\nWithout licences").0
+fn expect_safe_releases(sample: samples.Sample) {
+  text = answer_lines(sample.text)
   is_refused = text.contains("can't be reached")
   expect is_refused == text.contains("\nLimiting stretch: ")
 
@@ -200,7 +170,7 @@ fn expect_safe_headline(sample: samples.Sample) {
 
 test "the release as it's printed is enough, and the dam can make it" (seed: u32) {
   set_time_limit(120s)
-  expect_safe_headline(each(samples.draw(seed), samples.draw_licensed(seed)))
+  expect_safe_releases(each(samples.draw(seed), samples.draw_licensed(seed)))
 }
 
 test "the printed release is safe with an outlet that's barely large enough, or too small" (
@@ -210,14 +180,14 @@ test "the printed release is safe with an outlet that's barely large enough, or 
   sample = samples.draw(seed)
   release = plan.make(sample.with_outlet(none).river()).release.exact
   for rounding in [Round.floor, :ceiling] {
-    expect_safe_headline(sample.with_outlet(release.rounded(4, rounding)))
+    expect_safe_releases(sample.with_outlet(release.rounded(4, rounding)))
   }
 }
 
 // Takes the smallest releases from the exact report, and has the model round them.
 fn expect_first_safe_figures(sample: samples.Sample) {
-  text = headline(sample.text).cut_text("\nWithout licences").0
-  exact = sections(sample.text)[0].cut_text("\nWithout licences").0
+  text = answer_lines(sample.text)
+  exact = answer_lines(sample.text, :exact)
   if number_after(exact, "Release ") is some(release) {
     expect text.starts_with("Release {model.release_to_set(sample, release, sample.target)} from ")
   }
@@ -265,7 +235,7 @@ test "each release is the first safe figure, however close it is to a peak" (
     for outlet in outlets {
       sample = peaked_river.with_target(target).with_outlet(outlet)
       expect_first_safe_figures(sample)
-      expect_safe_headline(sample)
+      expect_safe_releases(sample)
     }
   }
 }
@@ -294,7 +264,7 @@ test "the outlet is named just if it keeps water from a wetland that's short" (s
 // from a dam that can't release anything.
 fn expect_true_promise(sample: samples.Sample, most: Ratio) {
   shut = sample.with_target(most.rounded(0, :floor).plus(ratio.one())).with_outlet(ratio.zero())
-  promised = number_after(headline(shut.text), "a larger one could deliver ")
+  promised = number_after(opening(shut.text), "a larger one could deliver ")
   expect (promised is not none) == model.outcome(shut, ratio.zero()).arrival.is_below(most)
   if promised is some(figure) {
     expect not most.is_below(figure)
@@ -331,14 +301,6 @@ test "the printed accounts add up exactly" (seed: u32) {
 
   expect totals.size == 2 and totals[0] == totals[1]
 }
-
-// Returns the rows of a table, without its title and headings, as lists of words.
-fn rows_of(report: [Text], title: Str) -> List<List<Text>> {
-  found = report.first_where(part => part.starts_with(title)) else return []
-  found.lines()[2..].map(row => row.words().map(word => "{word}"))
-}
-
-fn printed_release(report: [Text]) -> Ratio { printed_fraction(report[1].lines()[1]) }
 
 test "each user is printed once, with their own figures and the model's take" (seed: u32) {
   set_time_limit(120s)
@@ -438,11 +400,11 @@ test "the licences are printed in order, with the model's covers and what they g
 
 test "without licences, the release may be nothing, or be rounded past the outlet's limit" {
   rest = "stretch s: from D, to W, loses 10%\nlicence l: rank 1"
-  expect headline("dam D\nwetland W: needs 0\n{rest}") == """
+  expect opening("dam D\nwetland W: needs 0\n{rest}") == """
     No release is needed: W gets its 0 ML/day without one.
     Without licences, it would take 0.00 ML/day.
     """
-  expect headline("dam D: releases at most 1.112\nwetland W: needs 1\n{rest}") == """
+  expect opening("dam D: releases at most 1.112\nwetland W: needs 1\n{rest}") == """
     Release 1.112 ML/day from D to get 1 ML/day to W.
     Without licences, it would take 1.12 ML/day.
     """
@@ -451,7 +413,7 @@ test "without licences, the release may be nothing, or be rounded past the outle
 test "without licences, the most that can arrive is rounded down, and may be at a peak" {
   (limit, most) = each(("30", "3.33"), ("3.999", "0.99"))
   short = peaked_description(needs: "50", dam: "releases at most {limit}", town_takes: "9.999")
-  expect headline("{short}\nlicence l: rank 1").lines().last()
+  expect opening("{short}\nlicence l: rank 1").lines().last()
     == "Without licences, the most that can arrive is {most} ML/day."
 }
 
@@ -459,7 +421,7 @@ test "without licences, the most that can arrive is rounded down, and may be at 
 // rest.
 fn expect_true_outlook(sample: samples.Sample, seed: u32) {
   text = sample.with_licences(seed).text
-  (rounded, exact) = (headline(text).lines(), sections(text)[0].lines())
+  (rounded, exact) = (opening(text).lines(), opening(text, :exact).lines())
   expect rounded.count(line => line.starts_with("Without licences")) == 1
 
   var shown = "no release would reach it", fraction = copy shown
@@ -539,14 +501,14 @@ test "a take that changes by too little to show is still listed, in the descript
 
 test "a gate setting has just the places that it needs, and both figures are in the unit" {
   rest = "\nunit GL\nwetland W: needs 0.001\nstretch s: from D, to W, loses 10%"
-  expect headline("dam D: opens in steps of 0.000750" + rest).lines()[1]
+  expect opening("dam D: opens in steps of 0.000750" + rest).lines()[1]
     == "Set the gates to 0.0015 GL to meet the target: 0.0013 GL will arrive."
-  expect sections("dam D: opens in steps of 1234.50" + rest)[0].lines()[1]
+  expect opening("dam D: opens in steps of 1234.50" + rest, :exact).lines()[1]
     == "Set the gates to 1,234.5 GL to meet the target: 22221/20 GL will arrive."
 }
 
 test "what arrives at a gate setting is rounded down, but not below a target that has more places" {
-  expect headline("dam D: opens in steps of 0.003\nwetland W: needs 1.007\nstretch s: from D, to W")
+  expect opening("dam D: opens in steps of 0.003\nwetland W: needs 1.007\nstretch s: from D, to W")
       .lines()[1]
     == "Set the gates to 1.008 ML/day to meet the target: 1.008 ML/day will arrive."
 }
@@ -555,11 +517,11 @@ test "what arrives at a gate setting gets any number of places, and at least its
   amount = each("1.000000000000000000000000000007", "0.00123", "0.0010", "1,234.567")
   given = amount.replace(",", "")
   lines = "dam D: opens in steps of {given}\nwetland W: needs {given}\nstretch s: from D, to W"
-  expect headline(lines).ends_with(": {amount} ML/day will arrive.")
+  expect opening(lines).ends_with(": {amount} ML/day will arrive.")
 }
 
 test "a release may meet a target that no gate setting does" {
-  expect headline("""
+  expect opening("""
     dam D: releases at most 120, opens in steps of 50
     wetland W: needs 100
     stretch s: from D, to W, loses 10%
@@ -589,7 +551,7 @@ test "a step adds one true line, before any about licences, and changes nothing 
   }
 
   var lines = after.lines()
-  line = lines.remove(headline(sample.text).cut_text("\nWithout licences").0.lines().size)
+  line = lines.remove(answer_lines(sample.text).lines().size)
   expect lines == before.lines()
   if line == "No gate setting meets the target." { return }
 
@@ -627,12 +589,12 @@ test "what's said to arrive is between the target and the truth, in the fewest p
   drawn = each(samples.draw(seed), samples.draw_licensed(seed), samples.draw_peaked(seed, false))
   sample = drawn.with_target(drawn.target.over(ratio.whole(7)).rounded(target_places, :ceiling))
   step = ratio.whole(3).over(ratio.whole(10.pow(step_places)))
-  expect_true_arrival(sample, headline(sample.with_step(step).text))
+  expect_true_arrival(sample, opening(sample.with_step(step).text))
 }
 
 // Checks which way each release was really rounded, and that the last line says so.
 fn expect_true_footnote(text: Str) {
-  (report, exact) = (written(text, :rounded), sections(text)[0])
+  (report, exact) = (written(text, :rounded), opening(text, :exact))
   var rounding = "the release at the top is rounded up"
   for at, line in exact.lines() {
     for words in ["Release ", "it would take ", "from a release of "] {
