@@ -1,4 +1,5 @@
 import ./model
+import ./report_tests/near_misses { Places, with_close_outlets }
 import ./report_tests/readers {
   answer_lines, number, number_after, opening, printed_fraction, printed_release, release_after,
   rows_of, sections, written,
@@ -178,10 +179,7 @@ test "the printed release is safe with an outlet that's barely large enough, or 
 ) {
   set_time_limit(120s)
   sample = samples.draw(seed)
-  release = plan.make(sample.with_outlet(none).river()).release.exact
-  for rounding in [Round.floor, :ceiling] {
-    expect_safe_releases(sample.with_outlet(release.rounded(4, rounding)))
-  }
+  for close in with_close_outlets(sample, 4) { expect_safe_releases(close) }
 }
 
 // Takes the smallest releases from the exact report, and has the model round them.
@@ -203,9 +201,6 @@ fn expect_first_safe_figures(sample: samples.Sample) {
   }
 }
 
-// From a few places, to more than any figure gets.
-type Places = Size where 2 <= it <= 16
-
 test "each release is the first safe figure, however close it is to the outlet's limit" (
   seed: u32,
   places: Places,
@@ -214,10 +209,7 @@ test "each release is the first safe figure, however close it is to the outlet's
   sample = each(samples.draw(seed), samples.draw_licensed(seed))
   expect_first_safe_figures(sample)
 
-  release = plan.make(sample.with_outlet(none).river()).release.exact
-  for rounding in [Round.floor, :ceiling] {
-    expect_first_safe_figures(sample.with_outlet(release.rounded(places, rounding)))
-  }
+  for close in with_close_outlets(sample, places) { expect_first_safe_figures(close) }
 }
 
 test "each release is the first safe figure, however close it is to a peak" (
@@ -228,12 +220,10 @@ test "each release is the first safe figure, however close it is to a peak" (
   set_time_limit(120s)
   peaked_river = samples.draw_peaked(seed, is_choked)
   peak = peaked_river.target
-  tip = plan.make(peaked_river.river()).release.exact
   hair = peak.over(ratio.whole(10.pow(places))).rounded(20, :ceiling)
-  outlets: List<Ratio?> = [none, tip.rounded(places, :floor), tip.rounded(places, :ceiling)]
-  for target in [peak.minus(hair), peak, peak.plus(hair)] {
-    for outlet in outlets {
-      sample = peaked_river.with_target(target).with_outlet(outlet)
+  for drawn in [peaked_river] + with_close_outlets(peaked_river, places) {
+    for target in [peak.minus(hair), peak, peak.plus(hair)] {
+      sample = drawn.with_target(target)
       expect_first_safe_figures(sample)
       expect_safe_releases(sample)
     }
@@ -455,10 +445,7 @@ test "the opening lines end with what the same river would do without licences" 
   )
   expect_true_outlook(sample, seed)
 
-  release = plan.make(sample.with_outlet(none).river()).release.exact
-  for rounding in [Round.floor, :ceiling] {
-    expect_true_outlook(sample.with_outlet(release.rounded(places, rounding)), seed)
-  }
+  for close in with_close_outlets(sample, places) { expect_true_outlook(close, seed) }
 }
 
 test "just the takes that differ from the model's without licences are listed" (seed: u32) {
@@ -619,10 +606,7 @@ test "what a report says about its own rounding is true" (
 ) {
   set_time_limit(120s)
   drawn = each(samples.draw(seed), samples.draw_peaked(seed, is_choked)).with_outlet(none)
-  release = plan.make(drawn.river()).release.exact
-  outlets: List<Ratio?> = [none, release.rounded(places, :floor), release.rounded(places, :ceiling)]
-  for outlet in outlets {
-    sample = drawn.with_outlet(outlet)
+  for sample in [drawn] + with_close_outlets(drawn, places) {
     expect_true_footnote(sample.text)
     expect_true_footnote(sample.with_licences(seed).text)
   }
