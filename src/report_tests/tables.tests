@@ -1,37 +1,8 @@
-import ./model
-import ./report_tests/readers {
-  answer_lines, number, number_after, opening, printed_fraction, printed_release, release_after,
-  rows_of, sections, written,
-}
-import ./samples { peaked_description }
-
-test "the curve and its useless ranges, where the arrival dips" {
-  expect sections(peaked_description(needs: "20"))[3..] == [
-    """
-      Release and arrival (ML/day). Gain is the share of extra water that arrives.
-           Release   Arrival  Gain  Some of the extra is
-           0 to 40   0 to 10   25%  taken by Town supply
-          40 to 60   10 to 0  -50%  taken by Orchard
-         60 to 200         0    0%  taken by Orchard
-        200 and up  0 and up   25%
-      """,
-    """
-      Where extra water achieves nothing (ML/day)
-          Release  Arrival         Extra water is
-        40 to 240  falls below 10  taken by Orchard
-      """,
-  ]
-}
-
-test "all of the curve may be useful, or none of it" {
-  start = "dam D\nwetland W: needs 1\nstretch s: from D, to W"
-  expect sections(start).last() == "There's no range where extra water achieves nothing."
-  expect sections(start + ", loses 100%").last() == """
-    Where extra water achieves nothing (ML/day)
-       Release  Arrival     Extra water is
-      0 and up  stays at 0  lost on the way
-    """
-}
+// The tables of accounts, users, the curve and its useless ranges.
+import ../model
+import ../ratio { Ratio }
+import ../samples { peaked_description }
+import ./readers { number, printed_fraction, printed_release, rows_of, sections }
 
 test "the printed accounts add up exactly" (seed: u32) {
   sample = each(samples.draw(seed), samples.draw_licensed(seed))
@@ -59,6 +30,34 @@ test "each user is printed once, with their own figures and the model's take" (s
   })
 
   expect rows_of(report, "Users").map(row => row.join(" ")).sorted() == expected.sorted()
+}
+
+test "the curve and its useless ranges, where the arrival dips" {
+  expect sections(peaked_description(needs: "20"))[3..] == [
+    """
+      Release and arrival (ML/day). Gain is the share of extra water that arrives.
+           Release   Arrival  Gain  Some of the extra is
+           0 to 40   0 to 10   25%  taken by Town supply
+          40 to 60   10 to 0  -50%  taken by Orchard
+         60 to 200         0    0%  taken by Orchard
+        200 and up  0 and up   25%
+      """,
+    """
+      Where extra water achieves nothing (ML/day)
+          Release  Arrival         Extra water is
+        40 to 240  falls below 10  taken by Orchard
+      """,
+  ]
+}
+
+test "all of the curve may be useful, or none of it" {
+  start = "dam D\nwetland W: needs 1\nstretch s: from D, to W"
+  expect sections(start).last() == "There's no range where extra water achieves nothing."
+  expect sections(start + ", loses 100%").last() == """
+    Where extra water achieves nothing (ML/day)
+       Release  Arrival     Extra water is
+      0 and up  stays at 0  lost on the way
+    """
 }
 
 test "a printed range is useless by the model, and the releases beside it aren't" (seed: u32) {
