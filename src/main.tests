@@ -4,6 +4,7 @@ import server/scenarios { CommandResult, run_command, start_command }
 
 pub const marshes: Str = embed "../examples/marshes.river"
 pub const marshes_report: Str = embed "../examples/marshes.txt"
+const readme: Str = embed "../README.md"
 
 fn with_tool(scene: fn()) {
   scenarios.run(main, autostart: false, files: [("marshes.river", marshes)], scene)
@@ -29,6 +30,15 @@ test "the example, from a file or from standard input" with scenarios {
     expect run_command("marshes.river") == CommandResult { stdout: marshes_report }
     expect run_command(each("", "-"), input: marshes) == CommandResult { stdout: marshes_report }
   })
+}
+
+fn readme_between(start: Str, end: Str) -> Text {
+  (readme.cut_text(start).1 else panic("README.md has an example")).cut_text(end).0
+}
+
+test "README.md's first river gives the report that it shows" with scenarios {
+  river = readme_between("<<END\n", "END\n")
+  expect_report("", river, exit_code: 0, readme_between("```text\n", "\n```"))
 }
 
 test "a file may have CR LF, comments, lines in any order and names in any case" with scenarios {
